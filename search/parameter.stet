@@ -1,0 +1,38 @@
+// What the caller says about each number to be tuned, and whether a search can start from that.
+
+pub data Parameter {
+  // The first value to try. It has to be within the bounds.
+  start: F64,
+  // How far to move at first, and in which direction. The tolerance is a fraction of this too.
+  step: F64,
+  // Both bounds are inclusive. If they're equal, the parameter is held fixed and its step is
+  // unused.
+  low: F64 = -F64.infinity(),
+  high: F64 = F64.infinity(),
+}
+
+pub table Fault     | description: Str {
+  impossible_bounds | "no finite number lies within its bounds"
+  bad_start         | "its start must be a finite number within its bounds"
+  bad_step          | "its step must be finite, and large enough to change its start"
+}
+
+// Whether the caller may be asked to try this value.
+pub fn Parameter.allows(self, value: F64) -> Bool { value.is_finite() and @low <= value <= @high }
+
+pub fn Parameter.is_fixed(self) -> Bool { @low == @high }
+
+// Returns the first reason why a search can't start from this parameter, if there is one.
+pub fn Parameter.fault(self) -> Fault? {
+  // The tests are worded so that a NaN fails them.
+  if not (@low <= @high and @low < F64.infinity() and @high > -F64.infinity()) {
+    return :impossible_bounds
+  }
+
+  if not @allows(@start) { return :bad_start }
+  if @is_fixed() { return none }
+
+  // A step that's lost in rounding would leave the parameter unsearched, with no sign of that.
+  moves = @start + @step != @start and @start - @step != @start
+  if @step.is_finite() and moves { none } else { :bad_step }
+}
