@@ -1,0 +1,127 @@
+// The Nelder-Mead method itself, turned inside out: a Simplex names the position that it needs
+// next, and waits to be told its cost. It knows nothing of bounds, budgets or restarts.
+//
+// The moves and the handling of ties follow Lagarias, Reeds, Wright and Wright (1998).
+
+pub type Position = List<F64>
+
+// A cost is never NaN. Infinity stands for an invalid score.
+pub data Vertex { position: Position, cost: F64 }
+
+// Why the proposed position is being tried, with what's needed to judge its cost.
+type Move =
+  // The simplex is being built or shrunk, and these positions come afterward, last one first.
+  | fill(List<Position>)
+  | reflect
+  // These two hold the reflection that led to them.
+  | expand(Vertex)
+  | contract_outside(Vertex)
+  | contract_inside
+
+pub type Simplex {
+  // Cheapest first, and oldest first among equals.
+  vertices: List<Vertex>,
+  move: Move,
+  pub readonly proposal: Position,
+}
+
+// Starts from a vertex whose cost is known. There's one other corner for each dimension.
+pub fn Simplex.new(take first: Vertex, corners: [Position]) -> Simplex {
+  require not corners.is_empty()
+
+  Simplex { vertices: [first], move: :fill(corners[1..].reversed()), proposal: corners[0] }
+}
+
+// Takes the cost of the proposal, and moves on to the next one.
+pub fn Simplex.tell(edit self, cost: F64) {
+  tried = Vertex { position: @proposal, cost }
+  match replace(edit @move, :reflect) {
+    :fill(waiting) => {
+      insert_by_cost(edit @vertices, tried)
+      @fill(waiting)
+    }
+    :reflect => @judge_reflection(tried)
+    :expand(reflection) => @replace_worst(if cost < reflection.cost { tried } else { reflection })
+    :contract_outside(reflection) => {
+      if cost <= reflection.cost { @replace_worst(tried) } else { @shrink() }
+    }
+    :contract_inside => if cost < @worst().cost { @replace_worst(tried) } else { @shrink() }
+  }
+}
+
+// Whether no move is under way, and every vertex is as close to the best one as `is_close` asks.
+pub fn Simplex.has_collapsed(self, is_close: fn(Position, Position) -> Bool) -> Bool {
+  @move is :reflect and @vertices.all(vertex => is_close(vertex.position, @vertices[0].position))
+}
+
+fn Simplex.judge_reflection(edit self, take reflection: Vertex) {
+  dimensions = reflection.position.size
+  if reflection.cost < @vertices[0].cost {
+    @propose(:expand(reflection), expansion(dimensions))
+  } else if reflection.cost < @vertices[@vertices.size - 2].cost {
+    @replace_worst(reflection)
+  } else if reflection.cost < @worst().cost {
+    @propose(:contract_outside(reflection), contraction(dimensions))
+  } else {
+    @propose(:contract_inside, -contraction(dimensions))
+  }
+}
+
+// These are Gao and Han's coefficients (2012). They're the classic 2 and 1/2 in one or two
+// dimensions, and gentler in more, where the classic ones distort the simplex until it stalls.
+fn expansion(dimensions: Size) -> F64 { 1.0 + 2.0 / F64(max(dimensions, 2)) }
+fn contraction(dimensions: Size) -> F64 { 0.75 - 0.5 / F64(max(dimensions, 2)) }
+
+fn Simplex.replace_worst(edit self, take vertex: Vertex) {
+  _ = @vertices.pop()
+  insert_by_cost(edit @vertices, vertex)
+  @propose(:reflect, 1.0)
+}
+
+// Moves every other vertex halfway to the best one.
+fn Simplex.shrink(edit self) {
+  best = @vertices[0].position
+  waiting = @vertices[1..].reversed().map(vertex => toward(best, vertex.position, 0.5))
+  @vertices.truncate(1)
+  @fill(waiting)
+}
+
+fn Simplex.fill(edit self, take waiting: List<Position>) {
+  if waiting.pop() is some(position) {
+    @proposal = position
+    @move = :fill(waiting)
+  } else {
+    @propose(:reflect, 1.0)
+  }
+}
+
+// Proposes a position on the line from the worst vertex through the centre of the others. A reach
+// of 1 is the worst vertex's mirror image, and a reach of -1 is that vertex itself.
+fn Simplex.propose(edit self, take move: Move, reach: F64) {
+  @proposal = toward(centroid(@vertices[..@vertices.size - 1]), @worst().position, -reach)
+  @move = move
+}
+
+fn Simplex.worst(self) -> read Vertex { @vertices[@vertices.size - 1] }
+
+fn insert_by_cost(edit vertices: List<Vertex>, take vertex: Vertex) {
+  vertices.insert(vertices.partition_point(other => other.cost <= vertex.cost), vertex)
+}
+
+// This averages offsets from the first vertex, so that large coordinates don't overflow a sum, and
+// a coordinate that all the vertices share comes out exactly.
+fn centroid(vertices: [Vertex]) -> Position {
+  first = vertices[0].position
+  List.filled_by(first.size, i => {
+    var offset = 0.0
+    for vertex in vertices {
+      offset += (vertex.position[i] - first[i]) / F64(vertices.size)
+    }
+
+    first[i] + offset
+  })
+}
+
+fn toward(from: [F64], to: [F64], fraction: F64) -> Position {
+  List.filled_by(from.size, i => from[i] + fraction * (to[i] - from[i]))
+}
