@@ -1,0 +1,95 @@
+// Keeps a parameter within its bounds, by a change of coordinates.
+//
+// The simplex moves freely along an endless axis, and each coordinate on it stands for a value
+// within the bounds. More than a step from a bound, the two are equal. Closer in, the value slows
+// along a parabola, touches the bound and turns back:
+//
+//     value
+//       |\             /
+//       | \           /
+//       |  `.       .'
+//   low |    `-._.-'
+//       +-------+------- coordinate
+//          low - step
+//
+// So a minimum on a bound looks like any other smooth minimum. Don't replace this with clamping,
+// which flattens the simplex against the bound and then misses minima that lie just inside it.
+
+import ./parameter { Parameter }
+
+pub type Axis {
+  pub readonly parameter: Parameter,
+  // The size of the step, but at most half of the range, so that the two parabolas don't overlap.
+  pub readonly scale: F64,
+}
+
+pub fn Axis.new(parameter: Parameter) -> Axis {
+  // Each bound is halved first, since their difference could overflow.
+  Axis { parameter, scale: min(parameter.step.abs(), parameter.high / 2.0 - parameter.low / 2.0) }
+}
+
+// Returns the value that a coordinate stands for, or none if the arithmetic has overflowed.
+pub fn Axis.value_at(self, coordinate: F64) -> F64? {
+  value = @bend(@fold(coordinate))
+  if not value.is_finite() { return none }
+
+  // This only corrects rounding.
+  value.clamp(@parameter.low, @parameter.high)
+}
+
+// Returns a coordinate that stands for a value, give or take rounding.
+pub fn Axis.coordinate_of(self, value: F64) -> F64 {
+  Parameter { low, high, .. } = @parameter
+  if value < low + @scale {
+    low + @scale * (2.0 * ((value - low) / @scale).sqrt() - 1.0)
+  } else if value > high - @scale {
+    high - @scale * (2.0 * ((high - value) / @scale).sqrt() - 1.0)
+  } else {
+    value
+  }
+}
+
+// Returns the value that's a step away. It steps the other way if there isn't room.
+pub fn Axis.step_from(self, value: F64) -> F64 {
+  step = @scale.copysign(@parameter.step)
+  if @parameter.allows(value + step) { return value + step }
+
+  // Where a step is half of the range, rounding can put it just outside in both directions.
+  (value - step).clamp(@parameter.low, @parameter.high)
+}
+
+// Mirrors a coordinate back and forth until it's between the two turning points.
+fn Axis.fold(self, coordinate: F64) -> F64 {
+  bottom = @parameter.low - @scale
+  top = @parameter.high + @scale
+  if coordinate < bottom {
+    bottom + bounce(bottom - coordinate, top - bottom)
+  } else if coordinate > top {
+    top - bounce(coordinate - top, top - bottom)
+  } else {
+    coordinate
+  }
+}
+
+// How far from one wall something ends up, if it travels a distance between walls `width` apart.
+fn bounce(distance: F64, width: F64) -> F64 {
+  if distance <= width { return distance }
+  width - (distance.floor_mod(2.0 * width) - width).abs()
+}
+
+fn Axis.bend(self, coordinate: F64) -> F64 {
+  Parameter { low, high, .. } = @parameter
+  if coordinate < low + @scale {
+    low + @parabola(coordinate - low)
+  } else if coordinate > high - @scale {
+    high - @parabola(high - coordinate)
+  } else {
+    coordinate
+  }
+}
+
+// This is 0 with no slope at -scale, and meets the identity with a slope of 1 at +scale.
+fn Axis.parabola(self, depth: F64) -> F64 {
+  fraction = (depth / @scale + 1.0) / 2.0
+  @scale * fraction * fraction
+}
