@@ -1,0 +1,62 @@
+// One run of the simplex, from a point that has been evaluated until it collapses. This translates
+// between the caller's points and the simplex's positions, which leave out the fixed parameters.
+
+import ./axis { Axis }
+import ./parameter { Parameter }
+import ./simplex { Simplex, Vertex }
+import ./trial { Trial }
+
+// A parameter that isn't fixed, and its place in a point.
+type Dimension { index: Size, axis: Axis }
+
+pub type Descent { origin: List<F64>, dimensions: List<Dimension>, simplex: Simplex }
+
+// Builds a simplex from `origin` and a step along each axis. Returns none if every parameter is
+// fixed, since there's then nothing to search.
+pub fn Descent.around(origin: Trial, parameters: [Parameter]) -> Descent? {
+  var dimensions = List<Dimension>()
+  for index, parameter in parameters {
+    if not parameter.is_fixed() { dimensions.push(Dimension { index, axis: Axis(parameter) }) }
+  }
+
+  if dimensions.is_empty() { return none }
+
+  first = dimensions.map(each => each.axis.coordinate_of(origin.point[each.index]))
+  corners = List.filled_by(dimensions.size, i => {
+    Dimension { index, axis } = dimensions[i]
+    var corner = copy first
+    corner[i] = axis.coordinate_of(axis.step_from(origin.point[index]))
+    corner
+  })
+
+  simplex = Simplex(Vertex { position: first, cost: origin.cost() }, corners)
+  Descent { origin: origin.point, dimensions, simplex }
+}
+
+// Returns the point to evaluate next, or none if the arithmetic has overflowed.
+pub fn Descent.proposal(self) -> List<F64>? {
+  var point = copy @origin
+  for i, dimension in @dimensions {
+    point[dimension.index] = try dimension.axis.value_at(@simplex.proposal[i])
+  }
+
+  point
+}
+
+pub fn Descent.tell(edit self, trial: Trial) { @simplex.tell(trial.cost()) }
+
+// This doesn't ask the scores to agree as well, since noisy ones never would.
+pub fn Descent.has_collapsed(self, tolerance: F64) -> Bool {
+  @simplex.has_collapsed((a, b) => {
+    for i, dimension in @dimensions {
+      if not is_within(a[i], b[i], tolerance * dimension.axis.scale) { return false }
+    }
+
+    true
+  })
+}
+
+// Neighbouring floats always count, since a simplex can't shrink any further than that.
+fn is_within(a: F64, b: F64, distance: F64) -> Bool {
+  a.is_near(b, distance) or a.nextafter(b) == b
+}
