@@ -1,8 +1,121 @@
 // Minimises a function of a few numbers without derivatives, by the Nelder-Mead simplex search.
+//
+// A Search asks for one point at a time, and the caller evaluates it and tells the Search its
+// score.
 
 pub module
 
+import ./search/descent { Descent }
 import ./search/parameter
+import ./search/trial
 
 pub type Parameter = parameter.Parameter
 pub type Fault = parameter.Fault
+pub type Trial = trial.Trial
+
+pub data Options {
+  // The simplex has collapsed when, in every parameter, it's within this fraction of a step of its
+  // best point.
+  tolerance: F64 = 1e-6,
+  max_evaluations: Int = 10_000,
+}
+
+// The index counts from 0.
+pub type SetupError = bad_parameter(Int, Fault) | bad_tolerance | no_evaluations_allowed
+
+SetupError is Shown {
+  fn text(self) -> Text {
+    match self {
+      :bad_parameter(index, fault) => "parameters[{index}]: {fault.description}"
+      :bad_tolerance => "tolerance must be finite and not negative"
+      :no_evaluations_allowed => "max_evaluations must be at least 1"
+    }
+  }
+}
+
+// A score was reported when no point was waiting for one.
+pub data NotAsked {}
+
+NotAsked is Shown {
+  fn text(self) -> Text { "a score was reported, but no point had been asked for" }
+}
+
+// Why a search has no more points to try.
+pub type Stop =
+  // There's nowhere else to look, as every parameter is fixed.
+  | settled
+  // The simplex collapsed.
+  | collapsed
+  // The simplex collapsed, and every score was invalid.
+  | no_valid_score
+  | out_of_evaluations
+  // The next point was too large for a float. Usually the function has no minimum.
+  | overflowed
+
+type State = ready(List<F64>) | asked(List<F64>) | stopped(Stop)
+
+pub type Search {
+  pub readonly parameters: List<Parameter>,
+  pub readonly options: Options,
+  // The best trial so far, or the earliest of those that tie. It's none until the first score.
+  pub readonly best: Trial? = none,
+  pub readonly evaluations: Int = 0,
+  state: State,
+  // This is none until the start has a score.
+  descent: Descent? = none,
+}
+
+pub fn Search.new(parameters: [Parameter], options: Options = Options {}) -> Search
+    fails SetupError {
+  for index, parameter in parameters {
+    if parameter.fault() is some(fault) { fail :bad_parameter(index, fault) }
+  }
+
+  if not (0.0 <= options.tolerance < F64.infinity()) { fail :bad_tolerance }
+  if options.max_evaluations < 1 { fail :no_evaluations_allowed }
+  Search { parameters, options, state: :ready(parameters.map(parameter => parameter.start)) }
+}
+
+// Returns the point to evaluate, or none if the search has stopped. Asking again returns the same
+// point until it has a score.
+pub fn Search.ask(edit self) -> List<F64>? {
+  if @state is :ready(point) { @state = :asked(point) }
+  if @state is :asked(point) { point } else { none }
+}
+
+// Reports the score of the point that was asked for. Lower is better. For a trial that went wrong,
+// report `F64.nan()`.
+pub fn Search.tell(edit self, score: F64) fails NotAsked {
+  // A score that's reported twice would otherwise be credited to a point that nobody tried.
+  :asked(point) = @state else fail NotAsked {}
+  @record(Trial(point, score))
+}
+
+// Returns why the search has stopped, or none if it has more points to try.
+pub fn Search.stop_reason(self) -> Stop? {
+  if @state is :stopped(reason) { reason } else { none }
+}
+
+fn Search.record(edit self, latest: Trial) {
+  best = if @best is some(earlier) and not latest.beats(earlier) { earlier } else { latest }
+  @best = best
+  @evaluations += 1
+  if edit @descent is some(descent) {
+    descent.tell(latest)
+  } else {
+    @descent = Descent.around(latest, @parameters)
+  }
+
+  @state = @next_state(best)
+}
+
+fn Search.next_state(self, best: Trial) -> State {
+  descent =
+    @descent else return :stopped(if best.score is none { :no_valid_score } else { :settled })
+  if descent.has_collapsed(@options.tolerance) {
+    return :stopped(if best.score is none { :no_valid_score } else { :collapsed })
+  }
+
+  if @evaluations >= @options.max_evaluations { return :stopped(:out_of_evaluations) }
+  :ready(descent.proposal() else return :stopped(:overflowed))
+}
