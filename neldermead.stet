@@ -1,6 +1,6 @@
 // Minimises a function of a few numbers without derivatives, by the Nelder-Mead simplex search.
 //
-// A Search asks for one point at a time, and the caller evaluates it and tells the Search its
+// Call `minimise` with a function, or make a Search, `ask` it for each point and `tell` it the
 // score.
 
 pub module
@@ -52,6 +52,8 @@ pub type Stop =
   // The next point was too large for a float. Usually the function has no minimum.
   | overflowed
 
+pub data Outcome { best: Trial, stop_reason: Stop, evaluations: Int }
+
 type State = ready(List<F64>) | asked(List<F64>) | stopped(Stop)
 
 pub type Search {
@@ -63,6 +65,17 @@ pub type Search {
   state: State,
   // This is none until the start has a score.
   descent: Descent? = none,
+}
+
+// Runs a whole search, and calls `score_of` once for each point. If that can fail, and you'd still
+// want the best point so far, use `Search.run`.
+pub fn minimise<E>(
+  parameters: [Parameter],
+  score_of: fn([F64]) -> F64 fails E,
+  options: Options = Options {},
+) -> Outcome fails SetupError | E {
+  var search = Search(parameters, options)
+  search.run(score_of)
 }
 
 pub fn Search.new(parameters: [Parameter], options: Options = Options {}) -> Search
@@ -89,6 +102,18 @@ pub fn Search.tell(edit self, score: F64) fails NotAsked {
   // A score that's reported twice would otherwise be credited to a point that nobody tried.
   :asked(point) = @state else fail NotAsked {}
   @record(Trial(point, score))
+}
+
+// Asks and tells until the search stops. If `score_of` fails, the search keeps all that it has
+// learned, and asks for the same point when it's resumed.
+pub fn Search.run<E>(edit self, score_of: fn([F64]) -> F64 fails E) -> Outcome fails E {
+  while @ask() is some(point) { @record(Trial(point, score_of(point))) }
+
+  Outcome {
+    best: @best else panic("a search evaluates its start before it can stop"),
+    stop_reason: @stop_reason() else panic("only a search that has stopped has no point"),
+    evaluations: @evaluations,
+  }
 }
 
 // Returns why the search has stopped, or none if it has more points to try.
