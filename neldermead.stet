@@ -17,7 +17,10 @@ pub data Options {
   // The simplex has collapsed when, in every parameter, it's within this fraction of a step of its
   // best point.
   tolerance: F64 = 1e-6,
+  // This covers the whole search, restarts included.
   max_evaluations: Int = 10_000,
+  // How often a simplex that has collapsed may be rebuilt around the best point, at its first size.
+  max_restarts: Size = 3,
 }
 
 // The index counts from 0.
@@ -42,9 +45,10 @@ NotAsked is Shown {
 
 // Why a search has no more points to try.
 pub type Stop =
-  // There's nowhere else to look, as every parameter is fixed.
+  // A fresh simplex collapsed back to where it began, so another restart would only repeat it. A
+  // search with nothing to vary ends this way too.
   | settled
-  // The simplex collapsed.
+  // The simplex collapsed somewhere new, and no restart was left to confirm the point.
   | collapsed
   // The simplex collapsed, and every score was invalid.
   | no_valid_score
@@ -52,7 +56,7 @@ pub type Stop =
   // The next point was too large for a float. Usually the function has no minimum.
   | overflowed
 
-pub data Outcome { best: Trial, stop_reason: Stop, evaluations: Int }
+pub data Outcome { best: Trial, stop_reason: Stop, evaluations: Int, restarts: Int }
 
 type State = ready(List<F64>) | asked(List<F64>) | stopped(Stop)
 
@@ -62,6 +66,7 @@ pub type Search {
   // The best trial so far, or the earliest of those that tie. It's none until the first score.
   pub readonly best: Trial? = none,
   pub readonly evaluations: Int = 0,
+  pub readonly restarts: Int = 0,
   state: State,
   // This is none until the start has a score.
   descent: Descent? = none,
@@ -113,6 +118,7 @@ pub fn Search.run<E>(edit self, score_of: fn([F64]) -> F64 fails E) -> Outcome f
     best: @best else panic("a search evaluates its start before it can stop"),
     stop_reason: @stop_reason() else panic("only a search that has stopped has no point"),
     evaluations: @evaluations,
+    restarts: @restarts,
   }
 }
 
@@ -131,16 +137,26 @@ fn Search.record(edit self, latest: Trial) {
     @descent = Descent.around(latest, @parameters)
   }
 
-  @state = @next_state(best)
+  @state = @advance(best)
 }
 
-fn Search.next_state(self, best: Trial) -> State {
-  descent =
-    @descent else return :stopped(if best.score is none { :no_valid_score } else { :settled })
-  if descent.has_collapsed(@options.tolerance) {
-    return :stopped(if best.score is none { :no_valid_score } else { :collapsed })
+// Decides what follows an evaluation, and restarts if it's time to.
+fn Search.advance(edit self, best: Trial) -> State {
+  has_collapsed = @descent?.has_collapsed(@options.tolerance) else true
+  if has_collapsed and @reason_not_to_restart(best) is some(reason) { return :stopped(reason) }
+  if @evaluations >= @options.max_evaluations { return :stopped(:out_of_evaluations) }
+
+  if has_collapsed {
+    @descent = Descent.around(best, @parameters)
+    @restarts += 1
   }
 
-  if @evaluations >= @options.max_evaluations { return :stopped(:out_of_evaluations) }
-  :ready(descent.proposal() else return :stopped(:overflowed))
+  if @descent?.proposal() is some(point) { :ready(point) } else { :stopped(:overflowed) }
+}
+
+fn Search.reason_not_to_restart(self, best: Trial) -> Stop? {
+  if best.score is none { return :no_valid_score }
+  descent = @descent else return :settled
+  if descent.began_near(best.point, @options.tolerance) { return :settled }
+  if @restarts >= @options.max_restarts { :collapsed } else { none }
 }

@@ -56,6 +56,12 @@ pub fn Descent.has_collapsed(self, tolerance: F64) -> Bool {
   })
 }
 
+pub fn Descent.began_near(self, point: [F64], tolerance: F64) -> Bool {
+  @dimensions.all(each => {
+    is_within(@origin[each.index], point[each.index], tolerance * each.axis.scale)
+  })
+}
+
 // Neighbouring floats always count, since a simplex can't shrink any further than that.
 fn is_within(a: F64, b: F64, distance: F64) -> Bool {
   a.is_near(b, distance) or a.nextafter(b) == b

@@ -22,7 +22,7 @@ test "it finds the bottom of a bowl" {
 
   best = search.best else panic("points were evaluated")
   expect best.point[0].is_near(3.0, 1e-5) and best.point[1].is_near(-2.0, 1e-5)
-  expect search.stop_reason() == :collapsed
+  expect search.stop_reason() == :settled
 }
 
 test "a bad setup is refused, with the parameter that's at fault" {

@@ -16,7 +16,7 @@ test "it returns the best point, why it stopped and how many calls it made" {
 
   expect outcome.best.point[0].is_near(3.0, 1e-5) and outcome.best.point[1].is_near(-2.0, 1e-5)
   expect outcome.best.score == bowl(outcome.best.point)
-  expect outcome.stop_reason == :collapsed and outcome.evaluations == calls
+  expect outcome.stop_reason == :settled and outcome.evaluations == calls
 }
 
 test "impossible bounds are refused before the function is called" {
