@@ -1,0 +1,94 @@
+// Whether the search really finds minima, on problems whose answers are known.
+import random
+
+import neldermead { Options, Parameter, minimise }
+
+fn rosenbrock(point: [F64]) -> F64 {
+  var total = 0.0
+  for i in 1..point.size {
+    total += 100.0 * (point[i] - point[i - 1].powi(2)).powi(2) + (1.0 - point[i - 1]).powi(2)
+  }
+
+  total
+}
+
+test "it follows Rosenbrock's valley" {
+  (size, budget) = each((2, 400), (4, 1200), (8, 4000))
+  outcome = minimise(List.filled(size, Parameter { start: -1.0, step: 0.5 }), rosenbrock)
+  expect outcome.best.point.all(value => value.is_near(1.0, 1e-5))
+  expect outcome.stop_reason == :settled and outcome.evaluations <= budget
+}
+
+test "it follows the valley up to a bound that cuts it off" {
+  parameters = [
+    Parameter { start: -1.2, step: 0.5, high: 0.5 },
+    Parameter { start: 1.0, step: 0.5 },
+  ]
+  point = minimise(parameters, rosenbrock).best.point
+  expect point[0].is_near(0.5, 1e-10) and point[1].is_near(0.25, 1e-6)
+}
+
+// Clamping fails this, since the first reflection lands back on the start.
+test "from a start on a bound, it finds a minimum just inside" {
+  (start, target) = each((0.0, 0.01), (0.0, 0.4), (10.0, 9.99))
+  parameter = Parameter { start, step: each(1.0, -1.0, 1000.0), low: 0.0, high: 10.0 }
+  expect minimise([parameter], point => (point[0] - target).powi(2)).best.point[0]
+    .is_near(target, 1e-5)
+}
+
+test "parameters can have very different sizes" {
+  parameters = [
+    Parameter { start: 1e-30, step: 1e-30, low: 0.0 },
+    Parameter { start: 1e30, step: 1e30, low: F64.min_value(), high: F64.max_value() },
+  ]
+
+  point =
+    minimise(parameters, at => rosenbrock([at[0] * 1e30 - 2.0, at[1] / 1e30 - 4.0])).best.point
+  expect point[0].is_near(3e-30, 1e-35) and point[1].is_near(5e30, 1e25)
+}
+
+test "it works around a region of invalid scores, even from a start inside it" {
+  parameter = Parameter { start: each(-0.5, 9.0), step: 4.0 }
+  expect minimise([parameter], at => at[0] - at[0].ln()).best.point[0].is_near(1.0, 1e-5)
+}
+
+test "with noisy scores, it still gets close and stops by itself" {
+  var rng = random.new(each(1, 2, 3))
+  outcome = minimise(
+    [Parameter { start: 0.0, step: 1.0 }; 2],
+    point => {
+      (point[0] - 3.0).powi(2) + (point[1] - 3.0).powi(2) + 0.01 * rng.float()
+    },
+    Options { tolerance: 0.01 },
+  )
+
+  expect outcome.best.point.all(value => value.is_near(3.0, 0.2)) and outcome.evaluations < 300
+}
+
+// Each is a tilted bowl in the unit box. Its minimum is on some bounds, where the slope pushes
+// outward, and near or far from others.
+test "it finds the minimum of a random convex problem in a box" {
+  size = each(1, 2, 3, 5)
+  var rng = random.new(each(0..8))
+  tilt = List.filled_by(size, _ => List.filled_by(size, _ => 3.0 * rng.float() - 1.5))
+  targets = List.filled_by(size, _ => [0.0, 1.0, 0.05 * rng.float(), rng.float()][rng.below(4)])
+  parameters = List.filled_by(size, _ => {
+    start = [0.0, 1.0, rng.float()][rng.below(3)]
+    Parameter { start, step: [0.01, -0.3, 5.0][rng.below(3)], low: 0.0, high: 1.0 }
+  })
+
+  outcome = minimise(parameters, point => {
+    var total = 0.0
+    for i, target in targets {
+      var mixed = 0.0
+      for j, weight in tilt[i] { mixed += weight * (point[j] - targets[j]) }
+      total += mixed.powi(2) + 0.1 * (point[i] - target).powi(2)
+      if target == 0.0 or target == 1.0 { total += (point[i] - target).abs() }
+    }
+
+    total
+  })
+
+  for i, target in targets { expect outcome.best.point[i].is_near(target, 1e-4) }
+  expect outcome.stop_reason == :settled
+}
