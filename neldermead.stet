@@ -6,7 +6,7 @@
 pub module
 
 import ./search/descent { Descent }
-import ./search/parameter
+import ./search/parameter { is_point_in_bounds, is_sound }
 import ./search/trial
 
 pub type Parameter = parameter.Parameter
@@ -71,6 +71,9 @@ pub type Search {
   // This is none until the start has a score.
   descent: Descent? = none,
 }
+  claim if @state is :ready(point) | :asked(point) { is_point_in_bounds(point, @parameters) }
+  claim if @best is some(best) { is_point_in_bounds(best.point, @parameters) }
+  claim if @descent is some(descent) { descent.keeps_to(@parameters) }
 
 // Runs a whole search, and calls `score_of` once for each point. If that can fail, and you'd still
 // want the best point so far, use `Search.run`.
@@ -85,6 +88,15 @@ pub fn minimise<E>(
 
 pub fn Search.new(parameters: [Parameter], options: Options = Options {}) -> Search
     fails SetupError {
+  claim succeeds
+    == (parameters.all(parameter => is_sound(parameter))
+      and options.tolerance.is_finite()
+      and options.tolerance >= 0.0
+      and options.max_evaluations >= 1)
+  claim if succeeds {
+    identical(result.parameters, parameters) and identical(result.options, options)
+  }
+
   for index, parameter in parameters {
     if parameter.fault() is some(fault) { fail :bad_parameter(index, fault) }
   }
@@ -97,6 +109,9 @@ pub fn Search.new(parameters: [Parameter], options: Options = Options {}) -> Sea
 // Returns the point to evaluate, or none if the search has stopped. Asking again returns the same
 // point until it has a score.
 pub fn Search.ask(edit self) -> List<F64>? {
+  claim if result is some(point) { is_point_in_bounds(point, @parameters) }
+  claim (result is none) == ((old self).stop_reason() is not none)
+
   if @state is :ready(point) { @state = :asked(point) }
   if @state is :asked(point) { point } else { none }
 }
@@ -128,6 +143,8 @@ pub fn Search.stop_reason(self) -> Stop? {
 }
 
 fn Search.record(edit self, latest: Trial) {
+  proved require is_point_in_bounds(latest.point, @parameters)
+
   best = if @best is some(earlier) and not latest.beats(earlier) { earlier } else { latest }
   @best = best
   @evaluations += 1
@@ -142,6 +159,8 @@ fn Search.record(edit self, latest: Trial) {
 
 // Decides what follows an evaluation, and restarts if it's time to.
 fn Search.advance(edit self, best: Trial) -> State {
+  proved require is_point_in_bounds(best.point, @parameters)
+
   has_collapsed = @descent?.has_collapsed(@options.tolerance) else true
   if has_collapsed and @reason_not_to_restart(best) is some(reason) { return :stopped(reason) }
   if @evaluations >= @options.max_evaluations { return :stopped(:out_of_evaluations) }

@@ -15,7 +15,7 @@
 // So a minimum on a bound looks like any other smooth minimum. Don't replace this with clamping,
 // which flattens the simplex against the bound and then misses minima that lie just inside it.
 
-import ./parameter { Parameter }
+import ./parameter { Parameter, is_in_bounds }
 
 pub type Axis {
   pub readonly parameter: Parameter,
@@ -30,6 +30,10 @@ pub fn Axis.new(parameter: Parameter) -> Axis {
 
 // Returns the value that a coordinate stands for, or none if the arithmetic has overflowed.
 pub fn Axis.value_at(self, coordinate: F64) -> F64? {
+  claim if result is some(value) and @parameter.fault() != :impossible_bounds {
+    is_in_bounds(value, @parameter)
+  }
+
   value = @bend(@fold(coordinate))
   if not value.is_finite() { return none }
 

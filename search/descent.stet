@@ -2,7 +2,7 @@
 // between the caller's points and the simplex's positions, which leave out the fixed parameters.
 
 import ./axis { Axis }
-import ./parameter { Parameter }
+import ./parameter { Parameter, is_in_bounds, is_point_in_bounds }
 import ./simplex { Simplex, Vertex }
 import ./trial { Trial }
 
@@ -14,6 +14,10 @@ pub type Descent { origin: List<F64>, dimensions: List<Dimension>, simplex: Simp
 // Builds a simplex from `origin` and a step along each axis. Returns none if every parameter is
 // fixed, since there's then nothing to search.
 pub fn Descent.around(origin: Trial, parameters: [Parameter]) -> Descent? {
+  claim if result is some(descent) and is_point_in_bounds(origin.point, parameters) {
+    descent.keeps_to(parameters)
+  }
+
   var dimensions = List<Dimension>()
   for index, parameter in parameters {
     if not parameter.is_fixed() { dimensions.push(Dimension { index, axis: Axis(parameter) }) }
@@ -35,6 +39,10 @@ pub fn Descent.around(origin: Trial, parameters: [Parameter]) -> Descent? {
 
 // Returns the point to evaluate next, or none if the arithmetic has overflowed.
 pub fn Descent.proposal(self) -> List<F64>? {
+  claim every parameters: List<Parameter> {
+    if result is some(point) and @keeps_to(parameters) { is_point_in_bounds(point, parameters) }
+  }
+
   var point = copy @origin
   for i, dimension in @dimensions {
     point[dimension.index] = try dimension.axis.value_at(@simplex.proposal[i])
@@ -65,4 +73,11 @@ pub fn Descent.began_near(self, point: [F64], tolerance: F64) -> Bool {
 // Neighbouring floats always count, since a simplex can't shrink any further than that.
 fn is_within(a: F64, b: F64, distance: F64) -> Bool {
   a.is_near(b, distance) or a.nextafter(b) == b
+}
+
+// Whether this descent began within these bounds, and its axes were made from them.
+pub spec fn Descent.keeps_to(self, parameters: [Parameter]) -> Bool {
+  is_point_in_bounds(@origin, parameters) and every each in @dimensions {
+    each.index < parameters.size and identical(each.axis.parameter, parameters[each.index])
+  }
 }

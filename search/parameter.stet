@@ -24,6 +24,14 @@ pub fn Parameter.is_fixed(self) -> Bool { @low == @high }
 
 // Returns the first reason why a search can't start from this parameter, if there is one.
 pub fn Parameter.fault(self) -> Fault? {
+  claim (result == :impossible_bounds) == not any value: F64 { is_in_bounds(value, self) }
+  claim (result is none) == is_sound(self)
+
+  // If any finite number is within the bounds, then the one nearest to 0 is.
+  prove if @low <= @high and @low < F64.infinity() and @high > -F64.infinity() {
+    is_in_bounds(F64.clamp(0.0, @low, @high), self)
+  }
+
   // The tests are worded so that a NaN fails them.
   if not (@low <= @high and @low < F64.infinity() and @high > -F64.infinity()) {
     return :impossible_bounds
@@ -35,4 +43,20 @@ pub fn Parameter.fault(self) -> Fault? {
   // A step that's lost in rounding would leave the parameter unsearched, with no sign of that.
   moves = @start + @step != @start and @start - @step != @start
   if @step.is_finite() and moves { none } else { :bad_step }
+}
+
+// The claims are written in these terms, which are kept apart from the code that they check.
+
+pub spec fn is_in_bounds(value: F64, parameter: Parameter) -> Bool {
+  parameter.low <= value <= parameter.high and -F64.infinity() < value < F64.infinity()
+}
+
+pub spec fn is_point_in_bounds(point: [F64], parameters: [Parameter]) -> Bool {
+  point.size == parameters.size and every i, value in point { is_in_bounds(value, parameters[i]) }
+}
+
+pub spec fn is_sound(parameter: Parameter) -> Bool {
+  Parameter { start, step, low, high } = parameter
+  is_in_bounds(start, parameter)
+    and (low == high or (step.is_finite() and start + step != start and start - step != start))
 }
