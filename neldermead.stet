@@ -7,7 +7,7 @@ pub module
 
 import ./search/descent { Descent }
 import ./search/parameter { is_point_in_bounds, is_sound }
-import ./search/trial
+import ./search/trial { Report, is_best_of }
 
 pub type Parameter = parameter.Parameter
 pub type Fault = parameter.Fault
@@ -70,7 +70,17 @@ pub type Search {
   state: State,
   // This is none until the start has a score.
   descent: Descent? = none,
+  // Every score that `tell` has accepted, across all restarts.
+  reports: ProofOnly<List<Report>> = proof_only([]),
 }
+  claim if @best is some(best) { is_best_of(best, @reports) } else { @reports.size == 0 }
+  claim @evaluations == @reports.size
+  claim @evaluations <= @options.max_evaluations and 0 <= @restarts <= @options.max_restarts
+  claim if @state is :stopped(_) {
+    @best is not none
+  } else {
+    @evaluations < @options.max_evaluations
+  }
   claim if @state is :ready(point) | :asked(point) { is_point_in_bounds(point, @parameters) }
   claim if @best is some(best) { is_point_in_bounds(best.point, @parameters) }
   claim if @descent is some(descent) { descent.keeps_to(@parameters) }
@@ -82,6 +92,9 @@ pub fn minimise<E>(
   score_of: fn([F64]) -> F64 fails E,
   options: Options = Options {},
 ) -> Outcome fails SetupError | E {
+  claim if succeeds { is_point_in_bounds(result.best.point, parameters) }
+  claim if succeeds { 1 <= result.evaluations <= options.max_evaluations }
+
   var search = Search(parameters, options)
   search.run(score_of)
 }
@@ -97,6 +110,8 @@ pub fn Search.new(parameters: [Parameter], options: Options = Options {}) -> Sea
     identical(result.parameters, parameters) and identical(result.options, options)
   }
 
+  claim if succeeds { result.evaluations == 0 and result.stop_reason() is none }
+
   for index, parameter in parameters {
     if parameter.fault() is some(fault) { fail :bad_parameter(index, fault) }
   }
@@ -111,6 +126,8 @@ pub fn Search.new(parameters: [Parameter], options: Options = Options {}) -> Sea
 pub fn Search.ask(edit self) -> List<F64>? {
   claim if result is some(point) { is_point_in_bounds(point, @parameters) }
   claim (result is none) == ((old self).stop_reason() is not none)
+  claim if result is some(point) { @state is :asked(asked) and identical(asked, point) }
+  claim identical(self, Search { ..old self, state: @state })
 
   if @state is :ready(point) { @state = :asked(point) }
   if @state is :asked(point) { point } else { none }
@@ -119,15 +136,48 @@ pub fn Search.ask(edit self) -> List<F64>? {
 // Reports the score of the point that was asked for. Lower is better. For a trial that went wrong,
 // report `F64.nan()`.
 pub fn Search.tell(edit self, score: F64) fails NotAsked {
+  claim if old @state is :asked(point) {
+    succeeds and identical(@reports, old @reports + [Report { point, score }])
+  } else {
+    fails and identical(self, old self)
+  }
+
+  claim @state is not :asked(_)
+  claim identical(@parameters, old @parameters) and identical(@options, old @options)
+
   // A score that's reported twice would otherwise be credited to a point that nobody tried.
   :asked(point) = @state else fail NotAsked {}
-  @record(Trial(point, score))
+
+  latest = Trial(point, score)
+  best = if @best is some(earlier) and not latest.beats(earlier) { earlier } else { latest }
+  if edit @descent is some(descent) {
+    descent.tell(latest)
+  } else {
+    @descent = Descent.around(latest, @parameters)
+  }
+
+  @state = @advance(best, is_last: @evaluations + 1 == @options.max_evaluations)
+  @best = best
+  @evaluations += 1
+  @reports = proof_only(@reports + [Report { point: latest.point, score }])
 }
 
 // Asks and tells until the search stops. If `score_of` fails, the search keeps all that it has
 // learned, and asks for the same point when it's resumed.
 pub fn Search.run<E>(edit self, score_of: fn([F64]) -> F64 fails E) -> Outcome fails E {
-  while @ask() is some(point) { @record(Trial(point, score_of(point))) }
+  claim terminates
+  claim if succeeds {
+    is_best_of(result.best, @reports) and result.evaluations == @reports.size
+  }
+
+  claim identical(@parameters, old @parameters) and identical(@options, old @options)
+
+  while @ask() is some(point) {
+    decreases @options.max_evaluations - @evaluations
+
+    score = score_of(point)
+    @tell(score) catch _ { panic("a point was just asked for") }
+  }
 
   Outcome {
     best: @best else panic("a search evaluates its start before it can stop"),
@@ -142,28 +192,13 @@ pub fn Search.stop_reason(self) -> Stop? {
   if @state is :stopped(reason) { reason } else { none }
 }
 
-fn Search.record(edit self, latest: Trial) {
-  proved require is_point_in_bounds(latest.point, @parameters)
-
-  best = if @best is some(earlier) and not latest.beats(earlier) { earlier } else { latest }
-  @best = best
-  @evaluations += 1
-  if edit @descent is some(descent) {
-    descent.tell(latest)
-  } else {
-    @descent = Descent.around(latest, @parameters)
-  }
-
-  @state = @advance(best)
-}
-
 // Decides what follows an evaluation, and restarts if it's time to.
-fn Search.advance(edit self, best: Trial) -> State {
+fn Search.advance(edit self, best: Trial, is_last: Bool) -> State {
   proved require is_point_in_bounds(best.point, @parameters)
 
   has_collapsed = @descent?.has_collapsed(@options.tolerance) else true
   if has_collapsed and @reason_not_to_restart(best) is some(reason) { return :stopped(reason) }
-  if @evaluations >= @options.max_evaluations { return :stopped(:out_of_evaluations) }
+  if is_last { return :stopped(:out_of_evaluations) }
 
   if has_collapsed {
     @descent = Descent.around(best, @parameters)

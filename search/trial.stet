@@ -15,3 +15,20 @@ pub fn Trial.beats(self, other: Trial) -> Bool { @cost() < other.cost() }
 
 // What trials are ranked by. Lower is better, and invalid scores tie for last place.
 internal fn Trial.cost(self) -> F64 { @score else F64.infinity() }
+
+// A point and the score that the caller gave it, exactly as it was reported. Only proofs use this.
+pub data Report { point: List<F64>, score: F64 }
+
+// Whether `best` is one of the reports, and no report has a better score.
+pub spec fn is_best_of(best: Trial, reports: [Report]) -> Bool {
+  (any report in reports { is_trial_of(best, report) }) and every report in reports {
+    if report.score.is_finite() { best.score is some(score) and score <= report.score }
+  }
+}
+
+pub spec fn is_trial_of(trial: Trial, report: Report) -> Bool {
+  identical(trial.point, report.point) and match trial.score {
+    some(score) => report.score.is_finite() and identical(score, report.score)
+    none => not report.score.is_finite()
+  }
+}
