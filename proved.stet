@@ -1,0 +1,44 @@
+// Rules about whole searches. This file is only here for its proofs, and users can't import it.
+import ./neldermead { Options, Parameter, Search, Trial, minimise }
+import ./search/parameter { is_point_in_bounds }
+
+// The scores come from a list, so that these rules hold for any function, even one whose answers
+// change from call to call. Both versions note each point that they're asked to evaluate.
+pub fn by_function(
+  parameters: [Parameter],
+  options: Options,
+  scores: [F64],
+  edit asked: List<List<F64>>,
+) -> Trial? {
+  claim same as by_hand
+
+  minimise(parameters, point => evaluate(point, scores, edit asked), options).best
+}
+
+pub fn by_hand(
+  parameters: [Parameter],
+  options: Options,
+  scores: [F64],
+  edit asked: List<List<F64>>,
+) -> Trial? {
+  claim terminates
+  claim if (old asked).is_empty() {
+    every point in asked { is_point_in_bounds(point, parameters) }
+  }
+
+  claim if succeeds { 1 <= asked.size - old asked.size <= options.max_evaluations }
+
+  var search = Search(parameters, options)
+  while search.ask() is some(point) {
+    decreases options.max_evaluations - search.evaluations
+
+    search.tell(evaluate(point, scores, edit asked)) catch _ { never }
+  }
+
+  search.best
+}
+
+fn evaluate(point: [F64], scores: [F64], edit asked: List<List<F64>>) -> F64 {
+  asked.push(point)
+  scores.get(asked.size - 1) else F64.nan()
+}
