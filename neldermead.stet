@@ -5,6 +5,8 @@
 
 pub module
 
+must only panic explicitly
+
 import ./search/descent { Descent }
 import ./search/parameter { is_point_in_bounds, is_sound }
 import ./search/trial { Report, is_best_of }
@@ -209,6 +211,8 @@ fn Search.advance(edit self, best: Trial, is_last: Bool) -> State {
 }
 
 fn Search.reason_not_to_restart(self, best: Trial) -> Stop? {
+  proved require best.point.size == @parameters.size
+
   if best.score is none { return :no_valid_score }
   descent = @descent else return :settled
   if descent.began_near(best.point, @options.tolerance) { return :settled }

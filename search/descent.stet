@@ -9,11 +9,15 @@ import ./trial { Trial }
 // A parameter that isn't fixed, and its place in a point.
 type Dimension { index: Size, axis: Axis }
 
-pub type Descent { origin: List<F64>, dimensions: List<Dimension>, simplex: Simplex }
+pub type Descent { pub readonly origin: List<F64>, dimensions: List<Dimension>, simplex: Simplex }
+  claim @simplex.proposal.size == @dimensions.size
+  claim every each in @dimensions { each.index < @origin.size }
 
 // Builds a simplex from `origin` and a step along each axis. Returns none if every parameter is
 // fixed, since there's then nothing to search.
 pub fn Descent.around(origin: Trial, parameters: [Parameter]) -> Descent? {
+  proved require origin.point.size == parameters.size
+
   claim if result is some(descent) and is_point_in_bounds(origin.point, parameters) {
     descent.keeps_to(parameters)
   }
@@ -55,16 +59,12 @@ pub fn Descent.tell(edit self, trial: Trial) { @simplex.tell(trial.cost()) }
 
 // This doesn't ask the scores to agree as well, since noisy ones never would.
 pub fn Descent.has_collapsed(self, tolerance: F64) -> Bool {
-  @simplex.has_collapsed((a, b) => {
-    for i, dimension in @dimensions {
-      if not is_within(a[i], b[i], tolerance * dimension.axis.scale) { return false }
-    }
-
-    true
-  })
+  @simplex.has_collapsed((i, a, b) => is_within(a, b, tolerance * @dimensions[i].axis.scale))
 }
 
 pub fn Descent.began_near(self, point: [F64], tolerance: F64) -> Bool {
+  proved require point.size == @origin.size
+
   @dimensions.all(each => {
     is_within(@origin[each.index], point[each.index], tolerance * each.axis.scale)
   })

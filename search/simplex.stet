@@ -24,21 +24,32 @@ pub type Simplex {
   move: Move,
   pub readonly proposal: Position,
 }
+  claim @vertices.size >= if @move is :fill(_) { 1 } else { 2 }
+  claim have_size(@vertices, @proposal.size) and @move.has_size(@proposal.size)
 
 // Starts from a vertex whose cost is known. There's one other corner for each dimension.
 pub fn Simplex.new(take first: Vertex, corners: [Position]) -> Simplex {
-  require not corners.is_empty()
+  proved require not corners.is_empty()
+  proved require every corner in corners { corner.size == first.position.size }
+
+  claim result.proposal.size == old first.position.size
 
   Simplex { vertices: [first], move: :fill(corners[1..].reversed()), proposal: corners[0] }
 }
 
 // Takes the cost of the proposal, and moves on to the next one.
 pub fn Simplex.tell(edit self, cost: F64) {
+  claim @proposal.size == old @proposal.size
+
   tried = Vertex { position: @proposal, cost }
-  match replace(edit @move, :reflect) {
-    :fill(waiting) => {
+  match @move {
+    :fill(_) => {
       insert_by_cost(edit @vertices, tried)
-      @fill(waiting)
+      if edit @move is :fill(waiting) and waiting.pop() is some(position) {
+        @proposal = position
+      } else {
+        @propose(:reflect, 1.0)
+      }
     }
     :reflect => @judge_reflection(tried)
     :expand(reflection) => @replace_worst(if cost < reflection.cost { tried } else { reflection })
@@ -49,12 +60,22 @@ pub fn Simplex.tell(edit self, cost: F64) {
   }
 }
 
-// Whether no move is under way, and every vertex is as close to the best one as `is_close` asks.
-pub fn Simplex.has_collapsed(self, is_close: fn(Position, Position) -> Bool) -> Bool {
-  @move is :reflect and @vertices.all(vertex => is_close(vertex.position, @vertices[0].position))
+// Whether no move is under way, and every coordinate of every vertex is close to the best vertex's.
+// `is_close` is given the number of the dimension, and the two coordinates.
+pub fn Simplex.has_collapsed(self, is_close: fn(Int, F64, F64) -> Bool) -> Bool {
+  if @move is not :reflect { return false }
+  for vertex in @vertices {
+    for i, best in @vertices[0].position {
+      if not is_close(i, vertex.position[i], best) { return false }
+    }
+  }
+
+  true
 }
 
 fn Simplex.judge_reflection(edit self, take reflection: Vertex) {
+  proved require @vertices.size >= 2 and reflection.position.size == @proposal.size
+
   dimensions = reflection.position.size
   if reflection.cost < @vertices[0].cost {
     @propose(:expand(reflection), expansion(dimensions))
@@ -73,6 +94,8 @@ fn expansion(dimensions: Size) -> F64 { 1.0 + 2.0 / F64(max(dimensions, 2)) }
 fn contraction(dimensions: Size) -> F64 { 0.75 - 0.5 / F64(max(dimensions, 2)) }
 
 fn Simplex.replace_worst(edit self, take vertex: Vertex) {
+  proved require @vertices.size >= 2 and vertex.position.size == @proposal.size
+
   _ = @vertices.pop()
   insert_by_cost(edit @vertices, vertex)
   @propose(:reflect, 1.0)
@@ -80,24 +103,19 @@ fn Simplex.replace_worst(edit self, take vertex: Vertex) {
 
 // Moves every other vertex halfway to the best one.
 fn Simplex.shrink(edit self) {
-  best = @vertices[0].position
-  waiting = @vertices[1..].reversed().map(vertex => toward(best, vertex.position, 0.5))
-  @vertices.truncate(1)
-  @fill(waiting)
-}
+  proved require @vertices.size >= 2
 
-fn Simplex.fill(edit self, take waiting: List<Position>) {
-  if waiting.pop() is some(position) {
-    @proposal = position
-    @move = :fill(waiting)
-  } else {
-    @propose(:reflect, 1.0)
-  }
+  best = @vertices[0].position
+  @move = :fill(@vertices[2..].reversed().map(vertex => toward(best, vertex.position, 0.5)))
+  @proposal = toward(best, @vertices[1].position, 0.5)
+  @vertices.truncate(1)
 }
 
 // Proposes a position on the line from the worst vertex through the centre of the others. A reach
 // of 1 is the worst vertex's mirror image, and a reach of -1 is that vertex itself.
 fn Simplex.propose(edit self, take move: Move, reach: F64) {
+  proved require @vertices.size >= 2 and move.has_size(@proposal.size)
+
   @proposal = toward(centroid(@vertices[..@vertices.size - 1]), @worst().position, -reach)
   @move = move
 }
@@ -111,6 +129,8 @@ fn insert_by_cost(edit vertices: List<Vertex>, take vertex: Vertex) {
 // This averages offsets from the first vertex, so that large coordinates don't overflow a sum, and
 // a coordinate that all the vertices share comes out exactly.
 fn centroid(vertices: [Vertex]) -> Position {
+  proved require not vertices.is_empty() and have_size(vertices, vertices[0].position.size)
+
   first = vertices[0].position
   List.filled_by(first.size, i => {
     var offset = 0.0
@@ -123,5 +143,19 @@ fn centroid(vertices: [Vertex]) -> Position {
 }
 
 fn toward(from: [F64], to: [F64], fraction: F64) -> Position {
+  proved require from.size == to.size
+
   List.filled_by(from.size, i => from[i] + fraction * (to[i] - from[i]))
+}
+
+spec fn have_size(vertices: [Vertex], size: Int) -> Bool {
+  every vertex in vertices { vertex.position.size == size }
+}
+
+spec fn Move.has_size(self, size: Int) -> Bool {
+  match self {
+    :fill(waiting) => every position in waiting { position.size == size }
+    :expand(reflection) | :contract_outside(reflection) => reflection.position.size == size
+    :reflect | :contract_inside => true
+  }
 }
