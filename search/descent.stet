@@ -3,7 +3,7 @@
 
 import ./axis { Axis }
 import ./parameter { Parameter, is_in_bounds, is_point_in_bounds }
-import ./simplex { Simplex, Vertex }
+import ./simplex { Simplex, Vertex, is_within }
 import ./trial { Trial }
 
 // A parameter that isn't fixed, and its place in a point.
@@ -59,7 +59,7 @@ pub fn Descent.tell(edit self, trial: Trial) { @simplex.tell(trial.cost()) }
 
 // This doesn't ask the scores to agree as well, since noisy ones never would.
 pub fn Descent.has_collapsed(self, tolerance: F64) -> Bool {
-  @simplex.has_collapsed((i, a, b) => is_within(a, b, tolerance * @dimensions[i].axis.scale))
+  @simplex.has_collapsed(@dimensions.map(each => tolerance * each.axis.scale))
 }
 
 pub fn Descent.began_near(self, point: [F64], tolerance: F64) -> Bool {
@@ -68,11 +68,6 @@ pub fn Descent.began_near(self, point: [F64], tolerance: F64) -> Bool {
   @dimensions.all(each => {
     is_within(@origin[each.index], point[each.index], tolerance * each.axis.scale)
   })
-}
-
-// Neighbouring floats always count, since a simplex can't shrink any further than that.
-fn is_within(a: F64, b: F64, distance: F64) -> Bool {
-  a.is_near(b, distance) or a.nextafter(b) == b
 }
 
 // Whether this descent began within these bounds, and its axes were made from them.

@@ -60,17 +60,24 @@ pub fn Simplex.tell(edit self, cost: F64) {
   }
 }
 
-// Whether no move is under way, and every coordinate of every vertex is close to the best vertex's.
-// `is_close` is given the number of the dimension, and the two coordinates.
-pub fn Simplex.has_collapsed(self, is_close: fn(Int, F64, F64) -> Bool) -> Bool {
+// Whether no move is under way, and in each dimension, every vertex is within that dimension's
+// distance of the best one.
+pub fn Simplex.has_collapsed(self, distances: [F64]) -> Bool {
+  proved require distances.size == @proposal.size
+
   if @move is not :reflect { return false }
   for vertex in @vertices {
     for i, best in @vertices[0].position {
-      if not is_close(i, vertex.position[i], best) { return false }
+      if not is_within(vertex.position[i], best, distances[i]) { return false }
     }
   }
 
   true
+}
+
+// Neighbouring floats always count, since a simplex can't shrink any further than that.
+pub fn is_within(a: F64, b: F64, distance: F64) -> Bool {
+  a.is_near(b, distance) or a.nextafter(b) == b
 }
 
 fn Simplex.judge_reflection(edit self, take reflection: Vertex) {

@@ -21,10 +21,10 @@ test "a failed contraction shrinks the simplex toward its best vertex" {
 }
 
 test "a simplex hasn't collapsed while it's in the middle of a move" {
-  expect triangle_after([]).has_collapsed((_, _, _) => true)
-  expect not triangle_after([]).has_collapsed((i, a, b) => i == 0 or a == b)
-  expect not triangle_after([0.5]).has_collapsed((_, _, _) => true)
-  expect not triangle_after([9.0, 9.0]).has_collapsed((_, _, _) => true)
+  expect triangle_after([]).has_collapsed([99.0, 99.0])
+  expect not triangle_after([]).has_collapsed(each([99.0, 3.9], [3.9, 99.0]))
+  expect not triangle_after([0.5]).has_collapsed([99.0, 99.0])
+  expect not triangle_after([9.0, 9.0]).has_collapsed([99.0, 99.0])
 }
 
 // Hands out prepared costs, and then zeros, and notes the positions that they were for.
