@@ -15,3 +15,15 @@
 4. An invalid score never beats a valid one.
 5. Driving the search by hand gives me the same points as the convenience call.
 6. The search always ends, and never asks for more evaluations than I allowed.
+
+## Other rules
+- The first point is exactly the start. The next ones each move one parameter by its step, or the
+  other way if that would cross a bound.
+- A step is cut to half of its parameter's range, and the tolerance is a fraction of the cut step.
+- A step is unusable if it isn't finite, or is too small to change the start. A fixed parameter's step
+  is ignored.
+- With no parameters, or only fixed ones, the start is evaluated once.
+- A restart uses the original steps, and reuses the best point's score.
+- There's no restart if the simplex collapsed where it began, or if no score has been valid.
+- If the simplex collapses on the last evaluation allowed, the search only reports
+  `:out_of_evaluations` if it would otherwise have restarted.

@@ -1,4 +1,113 @@
 # neldermead
 
-A Stet package that minimises a function of a few numbers without derivatives, by the Nelder-Mead
-simplex search.
+A Stet package for tuning a handful of numbers when all you can do is try them and see. It runs the
+Nelder-Mead simplex search, with bounds and restarts, and you perform every evaluation.
+
+Add it to your project with `stet add PATH/TO/THIS/FOLDER local/neldermead`.
+
+## With a function
+
+```stet
+import local/neldermead { Parameter, minimise }
+
+fn main() {
+  x = Parameter { start: 0.0, step: 1.0 }
+  y = Parameter { start: 1.0, step: 0.5, low: 0.0, high: 2.0 }
+  outcome = minimise([x, y], point => (point[0] - 3.0).powi(2) + (point[1] - 5.0).powi(2))
+
+  if outcome.best.score is some(score) {
+    place = outcome.best.point.map(value => value.to_fixed(3)).join(", ")
+    Console.print("{score.to_fixed(3)} at {place}")  // This prints "9.000 at 3.000, 2.000".
+  }
+}
+```
+
+## By hand
+
+```stet
+import local/neldermead { Options, Parameter, Search }
+
+// Your trial goes here. Lower is better. If it goes wrong, return F64.nan().
+fn measure(gain: F64) -> F64 { (gain - 4.2).abs() }
+
+fn main() {
+  gain = Parameter { start: 1.0, step: 1.0, low: 0.0, high: 10.0 }
+  var search = Search([gain], Options { tolerance: 0.01, max_evaluations: 30 })
+
+  // You can leave this loop at any time.
+  while search.ask() is some(point) { search.tell(measure(point[0])) }
+
+  if search.best is some(best) and best.score is not none {
+    Console.print("use a gain of {best.point[0].to_fixed(1)}")  // This prints 4.2.
+  }
+}
+```
+
+demo/main.stet fits a reaction curve and tunes a simulated motor controller.
+
+## Reference
+
+A `Parameter` has a `start`, a `step`, and optionally `low` and `high`, which are inclusive. Choose a
+step that makes a clear difference to the score. Equal bounds hold a parameter fixed.
+
+| Call | What it does |
+|-|-|
+| `minimise(parameters, score_of, options)` | Runs a whole search, and returns `best`, `stop_reason`, `evaluations` and `restarts`. |
+| `Search(parameters, options)` | Starts a search. Like `minimise`, it fails with a `SetupError` for impossible bounds, a start outside them, an unusable step or bad options. |
+| `search.ask()` | Returns the next point, or none if the search has stopped. It returns the same point until that has a score. |
+| `search.tell(score)` | Scores that point. It fails with `NotAsked` if no point is waiting. |
+| `search.run(score_of)` | Asks and tells until the search stops. If `score_of` fails, the search keeps its best point and can be resumed. |
+| `search.best` | The best `point` so far and its `score`. It's none before the first `tell`. |
+| `search.stop_reason()` | Why the search stopped, or none if it hasn't. |
+
+NaN and both infinities are invalid scores, and rank worst. `best.score` is none if every score so
+far was invalid.
+
+| Option | Default | Meaning |
+|-|-|-|
+| `tolerance` | 1e-6 | The simplex has collapsed when it's within this fraction of a step of its best point. For slow or noisy trials, try 0.01 to 0.1. |
+| `max_evaluations` | 10,000 | The limit for the whole search, restarts included. |
+| `max_restarts` | 3 | How often a collapsed simplex may be rebuilt around the best point. |
+
+| Stop reason | Meaning |
+|-|-|
+| `:settled` | A fresh simplex collapsed back to where it began, or there was nothing to vary. |
+| `:collapsed` | The simplex collapsed somewhere new, and no restart was left to confirm the point. |
+| `:out_of_evaluations` | It reached `max_evaluations`. |
+| `:no_valid_score` | The simplex collapsed, and every score was invalid. |
+| `:overflowed` | The next point was too large for a float. Usually the function has no minimum. |
+
+## The method and its limits
+
+It uses Gao and Han's coefficients for expansion and contraction, 1 for reflection and 1/2 for
+shrinking. Bounds are kept by a smooth change of coordinates within a step of each bound, so the
+simplex isn't flattened against one. A minimum on a bound is approached very closely, but may not be
+hit exactly.
+
+The search is local. It can stall short of a minimum, even when it says `:settled`, and it weakens as
+parameters multiply: Rosenbrock's valley takes about 300 evaluations with 2 parameters, 3,000 with 8,
+and more than the default limit with 20. No score is measured a second time to check it, so with
+noisy trials the best one may just have been lucky.
+
+Nothing is random, so to resume a search in a later run, tell a new one the same scores in order.
+
+## What's proved
+
+These hold for any setup and any scores.
+
+- Every point that you're asked to try is finite and within your bounds, and so is the answer.
+- A search starts exactly when each start is finite and within its bounds, each step that's needed is
+  usable, and the options are in range. So impossible bounds are always refused.
+- Once you've reported a score, the answer is a point that you were asked to try, with the score that
+  you gave it, and no valid score in any restart was lower. It's invalid only if they all were.
+- `minimise` asks for the same points in the same order as a loop of `ask` and `tell`, and finds the
+  same answer. This is proved for a function that returns any sequence of scores (proved.stet).
+- A search ends, after at least one evaluation and at most `max_evaluations`.
+- No index is out of range.
+
+## What's only tested
+
+- That the moves are Nelder and Mead's. They're compared with a textbook version on random scores.
+- That it finds minima, on Rosenbrock's valley and on random convex problems with bounds.
+- When it restarts, which stop reason it gives, and that the earliest of equal scores wins.
+- What happens when the function passed to `run` fails, and resuming afterward.
