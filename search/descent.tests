@@ -34,6 +34,33 @@ test "the tolerance is a fraction of the step" {
   expect descent.has_collapsed(0.25) and not descent.has_collapsed(0.24)
 }
 
+test "the tolerance is a fraction of the cut step" {
+  parameter = Parameter { start: 4.0, step: each(4.0, -1e9), low: 0.0, high: 8.0 }
+  var descent = around_start([parameter], 0.0) else panic("it's free")
+
+  // The first simplex runs from the middle to a turning point, which is two cut steps away.
+  _ = descent.advance(_ => 0.0)
+  expect descent.has_collapsed(2.0) and not descent.has_collapsed(1.99)
+}
+
+test "a point is near where it began only if each parameter is, by its own cut step" {
+  parameters = [
+    Parameter { start: 0.0, step: -8.0 },
+    Parameter { start: 7.0, step: 0.0, low: 7.0, high: 7.0 },
+    Parameter { start: 1.0, step: 100.0, low: 0.0, high: 2.0 },
+  ]
+
+  descent = around_start(parameters, 0.0) else panic("two parameters are free")
+  expect descent.began_near([each(-2.0, 0.0, 2.0), 7.0, each(0.75, 1.0, 1.25)], 0.25)
+  expect not descent.began_near(each([2.01, 7.0, 1.0], [0.0, 7.0, 0.74], [-2.01, 7.0, 1.26]), 0.25)
+}
+
+test "with no tolerance, only a neighbouring float is near where it began" {
+  descent = around_start([Parameter { start: 1.0, step: 1.0 }], 0.0) else panic("it's free")
+  expect descent.began_near([1.0 + F64.epsilon()], 0.0)
+  expect not descent.began_near([1.0 + 2.0 * F64.epsilon()], 0.0)
+}
+
 test "it collapses even with no tolerance, when the floats run out" {
   var descent = around_start([Parameter { start: 1.1, step: 1.0 }], 0.0) else panic("it's free")
   var evaluations = 0
