@@ -22,7 +22,8 @@
 - A step is cut to half of its parameter's range, and the tolerance is a fraction of the cut step.
 - A step is unusable if it isn't finite, or is too small to change the start. A fixed parameter's step
   is ignored.
-- With no parameters, or only fixed ones, the start is evaluated once.
+- With no parameters, or only fixed ones, the start is evaluated once. If its score is invalid, the
+  reason is `:no_valid_score` and not `:settled`.
 - A restart uses the original steps, and reuses the best point's score.
 - There's no restart if the simplex collapsed where it began, or if no score has been valid.
 - If the simplex collapses on the last evaluation allowed, the search only reports

@@ -1,7 +1,8 @@
 // Which reason a search gives for stopping.
-import neldermead { Options, Parameter, minimise }
+import neldermead { Options, Parameter, Stop, minimise }
 
 const free = Parameter { start: 0.0, step: 1.0 }
+const nan = F64.nan()
 const no_restarts = Options { max_restarts: 0 }
 
 // A flat function, but for a hole at one of the first points, where the simplex then collapses.
@@ -36,4 +37,38 @@ test "it hasn't settled after crossing half of the range, however long the step 
 test "a restart settles where that restart began, and not where the search did" {
   outcome = minimise([free], point => hole_at([1.0], point))
   expect outcome.best.point == [1.0] and outcome.stop_reason == :settled and outcome.restarts == 1
+}
+
+test "a collapse on the last evaluation allowed keeps its own reason" {
+  (floor, hole, max_restarts, reason) = each(
+    (1.0, 1.0, 3, Stop.settled),
+    (1.0, 0.0, 3, Stop.settled),  // This one restarts first.
+    (1.0, 0.0, 0, Stop.collapsed),
+    (nan, nan, 3, Stop.no_valid_score),
+  )
+
+  options = Options { max_restarts }
+  unhurried = minimise([free], at => if at == [1.0] { hole } else { floor }, options)
+  expect unhurried.stop_reason == reason
+
+  spare = each(0, -1)
+  tight = Options { ..options, max_evaluations: unhurried.evaluations + spare }
+  outcome = minimise([free], at => if at == [1.0] { hole } else { floor }, tight)
+  expect outcome.evaluations == tight.max_evaluations
+  expect outcome.stop_reason == if spare == 0 { reason } else { :out_of_evaluations }
+}
+
+test "a collapse on the last evaluation is out of evaluations if it would have restarted" {
+  needed = minimise([free], point => hole_at([1.0], point), no_restarts).evaluations
+  spare = each(0, 1)
+  options = Options { max_evaluations: needed + spare }
+  outcome = minimise([free], point => hole_at([1.0], point), options)
+  expect outcome.stop_reason == :out_of_evaluations and outcome.restarts == spare
+}
+
+test "with nothing to vary, the start's score decides the reason" {
+  parameters = List.filled(each(0, 2), Parameter { ..free, low: 0.0, high: 0.0 })
+  (score, reason) = each((1.0, Stop.settled), (nan, Stop.no_valid_score))
+  outcome = minimise(parameters, _ => score, Options { max_evaluations: each(1, 9) })
+  expect outcome.stop_reason == reason and outcome.evaluations == 1 and outcome.restarts == 0
 }
