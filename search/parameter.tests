@@ -32,3 +32,9 @@ test "the step has to be finite and change the start" {
 test "a fixed parameter needs no step" {
   expect Parameter { start: 1.0, step: each(0.0, nan), low: 1.0, high: 1.0 }.fault() is none
 }
+
+// Floats are twice as far apart above 1 as below it.
+test "the step has to change the start in both directions" {
+  expect Parameter { start: 1.0, step: each(1e-16, -1e-16) }.fault() == :bad_step
+  expect Parameter { start: 1.0, step: each(2e-16, -2e-16) }.fault() is none
+}

@@ -1,0 +1,39 @@
+// What a search assumes when it isn't told, and what it says about a setup that it refuses.
+import neldermead { Fault, Options, Parameter, Search, SetupError, minimise }
+
+const free = Parameter { start: 0.0, step: 1.0 }
+
+test "the defaults are the ones that README.md gives" {
+  documented = Options { tolerance: 1e-6, max_evaluations: 10_000, max_restarts: 3 }
+  expect Options {} == documented and Search([free]).options == documented
+  expect free.low == -F64.infinity() and free.high == F64.infinity()
+}
+
+// The simplex lies between 0 and a step. Each halving takes a reflection, a contraction and a
+// shrink, and it takes 20 halvings to get below 1e-6.
+test "by default, minimise stops at a millionth of a step" {
+  expect minimise([free], _ => 0.0).evaluations == 2 + 3 * 20
+}
+
+test "the first parameter at fault is reported, with its first fault" {
+  (faulty, fault) = each(
+    (Parameter { start: 9.0, step: 0.0, low: 1.0, high: -1.0 }, Fault.impossible_bounds),
+    (Parameter { start: 9.0, step: 0.0, low: -1.0, high: 1.0 }, Fault.bad_start),
+    (Parameter { start: 0.0, step: 0.0, low: -1.0, high: 1.0 }, Fault.bad_step),
+  )
+
+  position = each(0, 2)
+  parameters = List.filled(position, free) + [faulty, Parameter { ..free, step: 0.0 }]
+  expect Search(parameters) fails :bad_parameter(index, found)
+    and index == position
+    and found == fault
+}
+
+test "a refusal says what to change" {
+  expect "{SetupError.bad_parameter(0, :bad_start)}"
+    == "parameters[0]: its start must be a finite number within its bounds"
+  expect "{SetupError.bad_parameter(2, :bad_step)}"
+    == "parameters[2]: its step must be finite, and large enough to change its start"
+  expect "{SetupError.bad_tolerance}" == "tolerance must be finite and not negative"
+  expect "{SetupError.no_evaluations_allowed}" == "max_evaluations must be at least 1"
+}
