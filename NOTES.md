@@ -18,13 +18,15 @@
 
 ## Other rules
 - The first point is exactly the start. The next ones each move one parameter by its step, or the
-  other way if that would cross a bound.
-- A step is cut to half of its parameter's range, and the tolerance is a fraction of the cut step.
+  other way if that would cross a bound. That value may be rounded, but the others stay exactly as
+  they were. If rounding or overflow leaves no room either way, the step ends on a bound.
+- A step is cut to half of its parameter's range, and the tolerance is a fraction of the cut step. If
+  the bounds are only a float or two apart, the cut step can be too small to move it.
 - A step is unusable if it isn't finite, or is too small to change the start. A fixed parameter's step
   is ignored.
 - With no parameters, or only fixed ones, the start is evaluated once. If its score is invalid, the
   reason is `:no_valid_score` and not `:settled`.
-- A restart uses the original steps, and reuses the best point's score.
+- A restart takes the original steps from the best point in the same way, and reuses its score.
 - There's no restart if the simplex collapsed where it began, or if no score has been valid.
 - If the simplex collapses on the last evaluation allowed, the search only reports
   `:out_of_evaluations` if it would otherwise have restarted.

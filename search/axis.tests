@@ -48,3 +48,16 @@ test "a step keeps its direction where there's room, and is cut to half of the r
   expect axis_for(0.0, 10.0, -2.0).step_from(0.0) == 2.0
   expect axis_for(0.0, 10.0, 99.0).step_from(1.0) == 6.0
 }
+
+test "a step turns back if it would overflow" {
+  expect axis_for(-infinity, infinity, 1e308).step_from(1e308) == 0.0
+}
+
+test "the widest range still cuts a step" {
+  expect axis_for(-1e308, 1e308, F64.max_value()).scale == 1e308
+}
+
+test "a step stays in bounds when rounding leaves no room for it either way" {
+  expect axis_for(-1.7, 0.5, 9.0).step_from(-0.6) == -1.7
+  expect axis_for(-1.7, 0.5, -9.0).step_from(-0.6) == 0.5
+}

@@ -6,8 +6,8 @@ import ./parameter { Parameter, is_in_bounds, is_point_in_bounds }
 import ./simplex { Simplex, Vertex, is_within }
 import ./trial { Trial }
 
-// A parameter that isn't fixed, and its place in a point.
-type Dimension { index: Size, axis: Axis }
+// A parameter that isn't fixed, its place in a point, and the origin's coordinate on its axis.
+type Dimension { index: Size, axis: Axis, home: F64 }
 
 pub type Descent { pub readonly origin: List<F64>, dimensions: List<Dimension>, simplex: Simplex }
   claim @simplex.proposal.size == @dimensions.size
@@ -24,14 +24,16 @@ pub fn Descent.around(origin: Trial, parameters: [Parameter]) -> Descent? {
 
   var dimensions = List<Dimension>()
   for index, parameter in parameters {
-    if not parameter.is_fixed() { dimensions.push(Dimension { index, axis: Axis(parameter) }) }
+    if parameter.is_fixed() { continue }
+    axis = Axis(parameter)
+    dimensions.push(Dimension { index, axis, home: axis.coordinate_of(origin.point[index]) })
   }
 
   if dimensions.is_empty() { return none }
 
-  first = dimensions.map(each => each.axis.coordinate_of(origin.point[each.index]))
+  first = dimensions.map(each => each.home)
   corners = List.filled_by(dimensions.size, i => {
-    Dimension { index, axis } = dimensions[i]
+    Dimension { index, axis, .. } = dimensions[i]
     var corner = copy first
     corner[i] = axis.coordinate_of(axis.step_from(origin.point[index]))
     corner
@@ -49,7 +51,11 @@ pub fn Descent.proposal(self) -> List<F64>? {
 
   var point = copy @origin
   for i, dimension in @dimensions {
-    point[dimension.index] = try dimension.axis.value_at(@simplex.proposal[i])
+    // Near a bound, a value can come back from its coordinate a little changed, so a parameter that
+    // hasn't moved keeps the origin's own value.
+    coordinate = @simplex.proposal[i]
+    if coordinate == dimension.home { continue }
+    point[dimension.index] = try dimension.axis.value_at(coordinate)
   }
 
   point
