@@ -1,5 +1,5 @@
 // Rules about whole searches. This file is only here for its proofs, and users can't import it.
-import ./neldermead { Options, Parameter, Search, Trial, minimise }
+import ./neldermead { Options, Outcome, Parameter, Search, minimise }
 import ./search/parameter { is_point_in_bounds }
 
 // The scores come from a list, so that these rules hold for any function, even one whose answers
@@ -9,10 +9,10 @@ pub fn by_function(
   options: Options,
   scores: [F64],
   edit asked: List<List<F64>>,
-) -> Trial? {
+) -> Outcome {
   claim same as by_hand
 
-  minimise(parameters, point => evaluate(point, scores, edit asked), options).best
+  minimise(parameters, point => evaluate(point, scores, edit asked), options)
 }
 
 pub fn by_hand(
@@ -20,13 +20,14 @@ pub fn by_hand(
   options: Options,
   scores: [F64],
   edit asked: List<List<F64>>,
-) -> Trial? {
+) -> Outcome {
   claim terminates
   claim if (old asked).is_empty() {
     every point in asked { is_point_in_bounds(point, parameters) }
   }
 
   claim if succeeds { 1 <= asked.size - old asked.size <= options.max_evaluations }
+  claim if succeeds { result.evaluations == asked.size - old asked.size }
 
   var search = Search(parameters, options)
   while search.ask() is some(point) {
@@ -35,7 +36,12 @@ pub fn by_hand(
     search.tell(evaluate(point, scores, edit asked)) catch _ { never }
   }
 
-  search.best
+  Outcome {
+    best: search.best else never,
+    stop_reason: search.stop_reason() else never,
+    evaluations: search.evaluations,
+    restarts: search.restarts,
+  }
 }
 
 fn evaluate(point: [F64], scores: [F64], edit asked: List<List<F64>>) -> F64 {

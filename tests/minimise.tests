@@ -68,4 +68,5 @@ test "by hand gives the same points as minimise" (noise: [F64], is_bounded: Bool
 
   expect by_hand == automatic
   expect search.best == outcome.best and search.stop_reason() == outcome.stop_reason
+  expect search.evaluations == outcome.evaluations and search.restarts == outcome.restarts
 }
