@@ -100,10 +100,11 @@ These hold for any setup and any scores.
   usable, and the options are in range. So impossible bounds are always refused.
 - Once you've reported a score, the answer is a point that you were asked to try, with the score that
   you gave it, and no valid score in any restart was lower. It's invalid only if they all were.
-- `minimise` asks for the same points in the same order as a loop of `ask` and `tell`, and finds the
-  same answer. This is proved for a function that returns any sequence of scores (proved.stet).
+- `minimise` asks for the same points in the same order as a loop of `ask` and `tell`, and returns
+  the same answer, stop reason and counts of evaluations and restarts. This is proved for a function
+  that returns any sequence of scores (proved.stet).
 - A search ends, after at least one evaluation and at most `max_evaluations`.
-- No index is out of range.
+- No call panics, unless the function that you passed does, or memory runs out.
 
 ## What's only tested
 

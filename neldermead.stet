@@ -5,7 +5,7 @@
 
 pub module
 
-must only panic explicitly
+must not panic
 
 import ./search/descent { Descent }
 import ./search/parameter { is_point_in_bounds, is_sound }
@@ -174,24 +174,31 @@ pub fn Search.run<E>(edit self, score_of: fn([F64]) -> F64 fails E) -> Outcome f
 
   claim identical(@parameters, old @parameters) and identical(@options, old @options)
 
-  while @ask() is some(point) {
-    decreases @options.max_evaluations - @evaluations
-
+  // The search stops itself by its last evaluation. The range lets an importer see that the loop
+  // ends, without proving this package's claims.
+  for _ in @evaluations..@options.max_evaluations {
+    point = @ask() else break
     score = score_of(point)
-    @tell(score) catch _ { panic("a point was just asked for") }
+    @tell(score) catch _ { never }
   }
 
-  Outcome {
-    best: @best else panic("a search evaluates its start before it can stop"),
-    stop_reason: @stop_reason() else panic("only a search that has stopped has no point"),
-    evaluations: @evaluations,
-    restarts: @restarts,
-  }
+  @outcome()
 }
 
 // Returns why the search has stopped, or none if it has more points to try.
 pub fn Search.stop_reason(self) -> Stop? {
   if @state is :stopped(reason) { reason } else { none }
+}
+
+fn Search.outcome(self) -> Outcome {
+  proved require @state is :stopped(_)
+
+  Outcome {
+    best: @best else never,
+    stop_reason: @stop_reason() else never,
+    evaluations: @evaluations,
+    restarts: @restarts,
+  }
 }
 
 // Decides what follows an evaluation, and restarts if it's time to.
