@@ -8,7 +8,7 @@ pub module
 must not panic
 
 import ./search/descent { Descent }
-import ./search/parameter { is_point_in_bounds, is_sound }
+import ./search/parameter { are_near, is_point_in_bounds, is_sound }
 import ./search/trial { Report, is_best_of }
 
 pub type Parameter = parameter.Parameter
@@ -86,6 +86,13 @@ pub type Search {
   claim if @state is :ready(point) | :asked(point) { is_point_in_bounds(point, @parameters) }
   claim if @best is some(best) { is_point_in_bounds(best.point, @parameters) }
   claim if @descent is some(descent) { descent.keeps_to(@parameters) }
+  // It only goes without a simplex if there's nothing to vary.
+  claim if @descent is none and @evaluations > 0 {
+    @evaluations == 1
+      and @state is :stopped(_)
+      and every parameter in @parameters { parameter.low == parameter.high }
+  }
+  claim if @state is :stopped(reason) and @best is some(best) { @is_true_reason(reason, best) }
 
 // Runs a whole search, and calls `score_of` once for each point. If that can fail, and you'd still
 // want the best point so far, use `Search.run`.
@@ -131,6 +138,9 @@ pub fn Search.ask(edit self) -> List<F64>? {
   claim if result is some(point) { @state is :asked(asked) and identical(asked, point) }
   claim identical(self, Search { ..old self, state: @state })
 
+  // Asking again changes nothing.
+  claim if old @state is not :ready(_) { identical(self, old self) }
+
   if @state is :ready(point) { @state = :asked(point) }
   if @state is :asked(point) { point } else { none }
 }
@@ -146,6 +156,15 @@ pub fn Search.tell(edit self, score: F64) fails NotAsked {
 
   claim @state is not :asked(_)
   claim identical(@parameters, old @parameters) and identical(@options, old @options)
+
+  // Each simplex begins at the best point so far.
+  claim if succeeds and @descent is some(descent) and @best is some(best) {
+    if old @descent is some(before) and @restarts == old @restarts {
+      identical(descent.origin, before.origin)
+    } else {
+      identical(descent.origin, best.point)
+    }
+  }
 
   // A score that's reported twice would otherwise be credited to a point that nobody tried.
   :asked(point) = @state else fail NotAsked {}
@@ -174,12 +193,15 @@ pub fn Search.run<E>(edit self, score_of: fn([F64]) -> F64 fails E) -> Outcome f
 
   claim identical(@parameters, old @parameters) and identical(@options, old @options)
 
-  // The search stops itself by its last evaluation. The range lets an importer see that the loop
-  // ends, without proving this package's claims.
-  for _ in @evaluations..@options.max_evaluations {
-    point = @ask() else break
+  // The search stops itself before `remaining` runs out. It's only counted here so that `stet add`
+  // can see that the loop ends, and doesn't warn users that it might not.
+  var remaining = @options.max_evaluations
+  while @ask() is some(point) and remaining > 0 {
+    invariant remaining >= @options.max_evaluations - @evaluations
+
     score = score_of(point)
     @tell(score) catch _ { never }
+    remaining -= 1
   }
 
   @outcome()
@@ -203,7 +225,13 @@ fn Search.outcome(self) -> Outcome {
 
 // Decides what follows an evaluation, and restarts if it's time to.
 fn Search.advance(edit self, best: Trial, is_last: Bool) -> State {
-  proved require is_point_in_bounds(best.point, @parameters)
+  proved require @state is :asked(_) and is_point_in_bounds(best.point, @parameters)
+
+  claim @restarts
+    == old @restarts + if (old self).wants_restart(best) and not is_last { 1 } else { 0 }
+
+  // It never carries on with a simplex that has collapsed.
+  claim if result is :ready(_) and (old self).is_collapsed() { @restarts > old @restarts }
 
   has_collapsed = @descent?.has_collapsed(@options.tolerance) else true
   if has_collapsed and @reason_not_to_restart(best) is some(reason) { return :stopped(reason) }
@@ -224,4 +252,36 @@ fn Search.reason_not_to_restart(self, best: Trial) -> Stop? {
   descent = @descent else return :settled
   if descent.began_near(best.point, @options.tolerance) { return :settled }
   if @restarts >= @options.max_restarts { :collapsed } else { none }
+}
+
+// What each reason promises. The claims use these terms, which are kept apart from the code above.
+spec fn Search.is_true_reason(self, reason: Stop, best: Trial) -> Bool {
+  match reason {
+    :no_valid_score => @is_collapsed() and best.score is none
+    :settled => @is_collapsed() and best.score is not none and @is_where_it_began(best)
+    :collapsed => @is_unconfirmed(best) and @restarts == @options.max_restarts
+    :out_of_evaluations =>
+      @evaluations == @options.max_evaluations and (not @is_collapsed() or @wants_restart(best))
+    :overflowed => @evaluations < @options.max_evaluations
+      and @descent is some(descent)
+      and descent.proposal() is none
+  }
+}
+
+spec fn Search.wants_restart(self, best: Trial) -> Bool {
+  @is_unconfirmed(best) and @restarts < @options.max_restarts
+}
+
+spec fn Search.is_unconfirmed(self, best: Trial) -> Bool {
+  @is_collapsed() and best.score is not none and not @is_where_it_began(best)
+}
+
+spec fn Search.is_collapsed(self) -> Bool {
+  descent = @descent else return true
+  descent.has_collapsed(@options.tolerance)
+}
+
+spec fn Search.is_where_it_began(self, best: Trial) -> Bool {
+  descent = @descent else return true
+  are_near(descent.origin, best.point, @parameters, @options.tolerance)
 }

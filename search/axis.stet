@@ -15,13 +15,14 @@
 // So a minimum on a bound looks like any other smooth minimum. Don't replace this with clamping,
 // which flattens the simplex against the bound and then misses minima that lie just inside it.
 
-import ./parameter { Parameter, is_in_bounds }
+import ./parameter { Parameter, cut_step, is_in_bounds }
 
 pub type Axis {
   pub readonly parameter: Parameter,
   // The size of the step, but at most half of the range, so that the two parabolas don't overlap.
   pub readonly scale: F64,
 }
+  claim identical(@scale, cut_step(@parameter))
 
 pub fn Axis.new(parameter: Parameter) -> Axis {
   // Each bound is halved first, since their difference could overflow.

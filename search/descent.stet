@@ -2,7 +2,7 @@
 // between the caller's points and the simplex's positions, which leave out the fixed parameters.
 
 import ./axis { Axis }
-import ./parameter { Parameter, is_in_bounds, is_point_in_bounds }
+import ./parameter { Parameter, are_near, is_in_bounds, is_point_in_bounds }
 import ./simplex { Simplex, Vertex, is_within }
 import ./trial { Trial }
 
@@ -20,6 +20,11 @@ pub fn Descent.around(origin: Trial, parameters: [Parameter]) -> Descent? {
 
   claim if result is some(descent) and is_point_in_bounds(origin.point, parameters) {
     descent.keeps_to(parameters)
+  }
+
+  claim match result {
+    some(descent) => identical(descent.origin, origin.point)
+    none => every parameter in parameters { parameter.low == parameter.high }
   }
 
   var dimensions = List<Dimension>()
@@ -71,14 +76,24 @@ pub fn Descent.has_collapsed(self, tolerance: F64) -> Bool {
 pub fn Descent.began_near(self, point: [F64], tolerance: F64) -> Bool {
   proved require point.size == @origin.size
 
+  claim every parameters: List<Parameter> {
+    if @keeps_to(parameters) { result == are_near(@origin, point, parameters, tolerance) }
+  }
+
   @dimensions.all(each => {
     is_within(@origin[each.index], point[each.index], tolerance * each.axis.scale)
   })
 }
 
-// Whether this descent began within these bounds, and its axes were made from them.
+// Whether this descent began within these bounds, and has an axis for each parameter that can vary.
 pub spec fn Descent.keeps_to(self, parameters: [Parameter]) -> Bool {
-  is_point_in_bounds(@origin, parameters) and every each in @dimensions {
-    each.index < parameters.size and identical(each.axis.parameter, parameters[each.index])
-  }
+  is_point_in_bounds(@origin, parameters)
+    and (every each in @dimensions {
+      each.index < parameters.size
+        and identical(each.axis.parameter, parameters[each.index])
+        and not (each.axis.parameter.low == each.axis.parameter.high)
+    })
+    and every index, parameter in parameters {
+      parameter.low == parameter.high or any each in @dimensions { each.index == index }
+    }
 }

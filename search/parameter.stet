@@ -60,3 +60,17 @@ pub spec fn is_sound(parameter: Parameter) -> Bool {
   is_in_bounds(start, parameter)
     and (low == high or (step.is_finite() and start + step != start and start - step != start))
 }
+
+// The size of the step, but at most half of the range.
+pub spec fn cut_step(parameter: Parameter) -> F64 {
+  min(parameter.step.abs(), parameter.high / 2.0 - parameter.low / 2.0)
+}
+
+// Whether two points are within the tolerance of each other, in every parameter that can vary.
+pub spec fn are_near(a: [F64], b: [F64], parameters: [Parameter], tolerance: F64) -> Bool {
+  a.size == parameters.size and b.size == parameters.size and every i, parameter in parameters {
+    parameter.low == parameter.high
+      or a[i].is_near(b[i], tolerance * cut_step(parameter))
+      or a[i].nextafter(b[i]) == b[i]
+  }
+}

@@ -34,8 +34,14 @@ test "it hasn't settled after crossing half of the range, however long the step 
   expect outcome.best.point == [1.0] and outcome.stop_reason == :collapsed
 }
 
+test "it has settled after moving exactly the tolerance, and no further" {
+  (tolerance, reason) = each((1.0, Stop.settled), (0.99, Stop.collapsed))
+  outcome = minimise([free], at => hole_at([1.0], at), Options { ..no_restarts, tolerance })
+  expect outcome.best.point == [1.0] and outcome.stop_reason == reason
+}
+
 test "a restart settles where that restart began, and not where the search did" {
-  outcome = minimise([free], point => hole_at([1.0], point))
+  outcome = minimise([free], point => hole_at([1.0], point), Options { max_restarts: each(1, 3) })
   expect outcome.best.point == [1.0] and outcome.stop_reason == :settled and outcome.restarts == 1
 }
 
