@@ -9,7 +9,7 @@ must not panic
 
 import ./search/descent { Descent }
 import ./search/parameter { are_near, is_point_in_bounds, is_sound }
-import ./search/trial { Report, is_best_of }
+import ./search/trial { Report, is_best_of, is_earliest_of }
 
 pub type Parameter = parameter.Parameter
 pub type Fault = parameter.Fault
@@ -76,6 +76,7 @@ pub type Search {
   reports: ProofOnly<List<Report>> = proof_only([]),
 }
   claim if @best is some(best) { is_best_of(best, @reports) } else { @reports.size == 0 }
+  claim if @best is some(best) { is_earliest_of(best, @reports) }
   claim @evaluations == @reports.size
   claim @evaluations <= @options.max_evaluations and 0 <= @restarts <= @options.max_restarts
   claim if @state is :stopped(_) {
@@ -84,6 +85,9 @@ pub type Search {
     @evaluations < @options.max_evaluations
   }
   claim if @state is :ready(point) | :asked(point) { is_point_in_bounds(point, @parameters) }
+  claim if @evaluations == 0 and @state is :ready(point) | :asked(point) {
+    every i, value in point { identical(value, @parameters[i].start) }
+  }
   claim if @best is some(best) { is_point_in_bounds(best.point, @parameters) }
   claim if @descent is some(descent) { descent.keeps_to(@parameters) }
   // It only goes without a simplex if there's nothing to vary.
@@ -193,15 +197,12 @@ pub fn Search.run<E>(edit self, score_of: fn([F64]) -> F64 fails E) -> Outcome f
 
   claim identical(@parameters, old @parameters) and identical(@options, old @options)
 
-  // The search stops itself before `remaining` runs out. It's only counted here so that `stet add`
-  // can see that the loop ends, and doesn't warn users that it might not.
-  var remaining = @options.max_evaluations
-  while @ask() is some(point) and remaining > 0 {
-    invariant remaining >= @options.max_evaluations - @evaluations
+  // Keep this the same shape as the loop in proved.stet, or the proof that they agree may be lost.
+  while @ask() is some(point) {
+    decreases @options.max_evaluations - @evaluations
 
     score = score_of(point)
     @tell(score) catch _ { never }
-    remaining -= 1
   }
 
   @outcome()

@@ -44,6 +44,20 @@ pub fn by_hand(
   }
 }
 
+pub data Interrupted {}
+
+// `run` is only proved for the functions that it's given here, so this gives it one that can fail.
+pub fn run_until_interrupted(edit search: Search, scores: [F64], edit asked: List<List<F64>>) {
+  // The call that failed is not counted, and the search can go on.
+  claim if fails { search.stop_reason() is none }
+  claim search.evaluations - old search.evaluations == asked.size - old asked.size
+
+  _ = search.run(point => {
+    if asked.size >= scores.size { fail Interrupted {} }
+    evaluate(point, scores, edit asked)
+  })
+}
+
 fn evaluate(point: [F64], scores: [F64], edit asked: List<List<F64>>) -> F64 {
   asked.push(point)
   scores.get(asked.size - 1) else F64.nan()

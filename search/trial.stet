@@ -26,6 +26,15 @@ pub spec fn is_best_of(best: Trial, reports: [Report]) -> Bool {
   }
 }
 
+// Whether `best` is a report that did better than every report before it.
+pub spec fn is_earliest_of(best: Trial, reports: [Report]) -> Bool {
+  any i, report in reports {
+    is_trial_of(best, report) and every earlier in reports[..i] {
+      best.score is some(score) and (not earlier.score.is_finite() or score < earlier.score)
+    }
+  }
+}
+
 pub spec fn is_trial_of(trial: Trial, report: Report) -> Bool {
   identical(trial.point, report.point) and match trial.score {
     some(score) => report.score.is_finite() and identical(score, report.score)

@@ -9,8 +9,12 @@ cd "$project"
 stet new . tool empty >/dev/null
 
 stet add "$package" local/neldermead >added.txt 2>&1 || { cat added.txt; exit 1; }
-if grep -E 'panic|may not terminate' added.txt; then
-  echo "stet add warns that the package may panic or hang"
+
+# The one loop is in `Search.run`. The program below proves that it ends.
+expected='`local/neldermead` has 1 loop that may not terminate. Its claims may rule those out.'
+if [ "$(grep -E 'panic|terminate' added.txt)" != "$expected" ]; then
+  cat added.txt
+  echo "README.md doesn't match what stet add says about panics and loops"
   exit 1
 fi
 
