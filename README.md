@@ -95,20 +95,44 @@ Nothing is random, so to resume a search in a later run, tell a new one the same
 
 These hold for any setup and any scores.
 
-- Every point that you're asked to try is finite and within your bounds, and so is the answer.
+- Every point that you're asked to try is finite and within your bounds, and so is the answer. The
+  first point is exactly the start, and asking again before you report a score changes nothing.
 - A search starts exactly when each start is finite and within its bounds, each step that's needed is
   usable, and the options are in range. So impossible bounds are always refused.
 - Once you've reported a score, the answer is a point that you were asked to try, with the score that
-  you gave it, and no valid score in any restart was lower. It's invalid only if they all were.
+  you gave it, and no valid score in any restart was lower. It's the earliest of those that tie, and
+  it's invalid only if they all were.
 - `minimise` asks for the same points in the same order as a loop of `ask` and `tell`, and returns
-  the same answer, stop reason and counts of evaluations and restarts. This is proved for a function
-  that returns any sequence of scores (proved.stet).
+  the same answer, stop reason and counts of evaluations and restarts.
 - A search ends, after at least one evaluation and at most `max_evaluations`.
+- When the simplex collapses, the search stops or restarts around the best point. It restarts exactly
+  when that point has a valid score and is more than the tolerance from where the simplex began, and
+  both a restart and an evaluation are left. Neighbouring floats always count as near.
+- The stop reason agrees with that, even on the last evaluation allowed. In particular, `:settled`
+  means that every parameter is within its tolerance of where the last simplex began.
+- If the function passed to `run` fails, that call isn't counted and the search hasn't stopped.
 - No call panics, unless the function that you passed does, or memory runs out.
+
+### Where the proofs stop
+
+- They take the code's word that the simplex has collapsed, or that the next point has overflowed.
+  Detecting those is only tested.
+- What's said of `minimise` and `run` is proved for a function that returns any sequence of scores
+  (proved.stet). They can only end if your function does.
+- `stet add` mentions "1 loop that may not terminate". That's the loop in `run`, which is proved to
+  end. To prove that your own code doesn't panic or hang in a search, give its function
+  `claim never panics` and `claim terminates`, as test/importer.sh does. A file that says
+  `must not panic` can't call `tell`, `run` or `minimise`, since Stet doesn't use a package's claims
+  for that line.
+
+Some index and overflow checks still run in the built code, though they're proved never to fail. No
+rule above depends on one.
 
 ## What's only tested
 
 - That the moves are Nelder and Mead's. They're compared with a textbook version on random scores.
 - That it finds minima, on Rosenbrock's valley and on random convex problems with bounds.
-- When it restarts, which stop reason it gives, and that the earliest of equal scores wins.
-- What happens when the function passed to `run` fails, and resuming afterward.
+- That each simplex begins with one step along each parameter, while the others stay exactly still.
+- When the simplex counts as collapsed, and that `:overflowed` isn't given for ordinary numbers.
+- That a run which is resumed after a failure ends as an unbroken one would.
+- The defaults, and which parameter and fault a refusal names.
