@@ -63,3 +63,13 @@ test "on a flat function, it settles at the start without a restart" {
   expect outcome.best.point == [0.0, 0.0]
   expect outcome.stop_reason == :settled and outcome.restarts == 0
 }
+
+// The first simplex stalls near 1e21, where adding a step of 1 changes nothing.
+test "a restart gets past a stall that's too far away for the first step to matter" {
+  parameters = [Parameter { start: 1.0, step: 1.0, low: 0.0 }; 2]
+  outcome = minimise(parameters, point => {
+    (point[0].ln() - F64.ln(6e23)).powi(2) + (point[1].ln() - F64.ln(1e18)).powi(2)
+  })
+
+  expect outcome.best.point[0].is_near(6e23, 6e17) and outcome.best.point[1].is_near(1e18, 1e12)
+}
