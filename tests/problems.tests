@@ -92,3 +92,24 @@ test "it finds the minimum of a random convex problem in a box" {
   for i, target in targets { expect outcome.best.point[i].is_near(target, 1e-4) }
   expect outcome.stop_reason == :settled
 }
+
+// Each is a bowl on a log scale, so its slope is as clear far away as it is at the start.
+test "it finds a minimum however many steps away that is" {
+  size = each(1, 2, 3)
+  decades = each(3.0, 10.0, 14.0, 17.0, 24.0, 40.0)
+  var rng = random.new(each(0..4))
+  parameters = List.filled_by(size, _ => {
+    start = [1.0, -1.0, 1e-30, -1e30][rng.below(4)]
+    far = start * [1e50, F64.infinity()][rng.below(2)]
+    Parameter { start, step: start, low: min(0.0, far), high: max(0.0, far) }
+  })
+
+  targets = parameters.map(each => each.start * F64.pow(10.0, decades - 3.0 * rng.float()))
+  outcome = minimise(parameters, point => {
+    var total = 0.0
+    for i, target in targets { total += (point[i].abs().ln() - target.abs().ln()).powi(2) }
+    total
+  })
+
+  for i, target in targets { expect (outcome.best.point[i] / target).is_near(1.0, 1e-4) }
+}
