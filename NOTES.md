@@ -26,7 +26,8 @@
   is ignored.
 - With no parameters, or only fixed ones, the start is evaluated once. If its score is invalid, the
   reason is `:no_valid_score` and not `:settled`.
-- A restart takes the original steps from the best point in the same way, and reuses its score.
+- A restart takes the original steps from the best point in the same way, and reuses its score. But
+  each step is at least a billionth of its parameter's distance from the start.
 - There's no restart if the simplex collapsed where it began, or if no score has been valid.
 - If the simplex collapses on the last evaluation allowed, the search only reports
   `:out_of_evaluations` if it would otherwise have restarted.

@@ -56,11 +56,19 @@ pub fn Axis.coordinate_of(self, value: F64) -> F64 {
 
 // Returns the value that's a step away. It steps the other way if there isn't room.
 pub fn Axis.step_from(self, value: F64) -> F64 {
-  step = @scale.copysign(@parameter.step)
+  step = @stride_at(value).copysign(@parameter.step)
   if @parameter.allows(value + step) { return value + step }
 
   // Where a step is half of the range, rounding can put it just outside in both directions.
   (value - step).clamp(@parameter.low, @parameter.high)
+}
+
+// How long a step from this value is. Far from the start, the caller's step would be lost in
+// rounding, here or in their function, and a restart would seem to confirm any point.
+fn Axis.stride_at(self, value: F64) -> F64 {
+  // A billionth of the way from the start. Each end is scaled first, so that this can't overflow.
+  for_distance = (value * 1e-9 - @parameter.start * 1e-9).abs()
+  max(@scale, for_distance)
 }
 
 // Mirrors a coordinate back and forth until it's between the two turning points.

@@ -49,6 +49,12 @@ test "a step keeps its direction where there's room, and is cut to half of the r
   expect axis_for(0.0, 10.0, 99.0).step_from(1.0) == 6.0
 }
 
+test "a step is at least a billionth of the way from the start" {
+  axis = Axis.new(Parameter { start: 1e10, step: -1.0 })
+  expect axis.step_from(1e10) == 1e10 - 1.0 and axis.step_from(1.05e10) == 1.05e10 - 1.0
+  expect axis.step_from(2e10) == 2e10 - 10.0 and axis.step_from(-1e10) == -1e10 - 20.0
+}
+
 test "a step turns back if it would overflow" {
   expect axis_for(-infinity, infinity, 1e308).step_from(1e308) == 0.0
 }
