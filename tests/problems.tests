@@ -113,3 +113,17 @@ test "it finds a minimum however many steps away that is" {
 
   for i, target in targets { expect (outcome.best.point[i] / target).is_near(1.0, 1e-4) }
 }
+
+// This is a time in nanoseconds, where floats are 256 apart.
+test "a step that only reaches the next float still finds the minimum" {
+  time = Parameter { start: 1.8e18, step: 200.0 }
+  alone = minimise([time], point => (point[0] - 1.8e18 - 1e6).abs())
+  expect alone.best.point[0].is_near(1.8e18 + 1e6, 256.0)
+
+  paired = minimise([time, Parameter { start: 0.0, step: 1.0 }], point => {
+    (point[0] - 1.8e18 - 1e6).abs() + (point[1] - 3.0).powi(2)
+  })
+
+  expect paired.best.point[0].is_near(1.8e18 + 1e6, 256.0)
+  expect paired.best.point[1].is_near(3.0, 1e-4)
+}
