@@ -2,7 +2,7 @@
 import random
 import sim
 
-import neldermead { Options, Parameter, Search, Trial }
+import neldermead { Options, Parameter, Search, Trial, minimise }
 
 const sizes = [0.0, 5e-324, 1e-300, 0.1, 1.0, 1.0000000000000002, 3.0, 1e16, 1e308, F64.max_value()]
 const odd_scores = [F64.nan(), F64.infinity(), -F64.infinity(), 0.0, -0.0, F64.max_value()]
@@ -46,5 +46,53 @@ test "every point is within bounds, and the answer is always the best so far" (s
   // Only numbers near the largest float have an excuse for overflowing this soon.
   if parameters.all(each => each.start.abs() < 1e300 and each.step.abs() < 1e300) {
     expect search.stop_reason() != :overflowed
+  }
+}
+
+// Returns the float that's `count` floats above `value`, or below it if `count` is negative.
+fn floats_from(value: F64, count: Int) -> F64 {
+  var reached = value
+  for _ in 0..count.abs() {
+    reached = reached.nextafter(F64.infinity().copysign(F64(count)))
+  }
+
+  reached
+}
+
+test "no setup that's accepted stops at the top of a slope" {
+  start = each(sizes) * each(1.0, -1.0)
+  downhill = each(1, -1)
+  bottom = floats_from(start, 40 * downhill)
+  gap = (floats_from(start, downhill) - start).abs()
+  step = each(0.6, 1.0, 1.4, 2.0, 3.0, 30.0) * gap * each(1.0, -1.0)
+  behind = each(start, -F64(downhill) * F64.infinity())
+  ahead = each(bottom, F64(downhill) * F64.infinity())
+  parameter = Parameter { start, step, low: min(behind, ahead), high: max(behind, ahead) }
+
+  // Beside the largest float, a search may stop as `:overflowed`.
+  if parameter.fault() is not none or start.abs() == F64.max_value() { return }
+
+  outcome = minimise([parameter], point => (point[0] - bottom).abs())
+  expect outcome.best.point[0].is_near(bottom, 2.0 * gap)
+}
+
+// A simplex of neighbouring floats counts as collapsed, so it would stop without searching.
+test "the first step goes further than the next float, wherever the bounds leave room" {
+  start = each(sizes) * each(1.0, -1.0)
+  step = each(sizes[..] + [start * F64.epsilon()]) * each(1.0, -1.0)
+  for low in [start, floats_from(start, -8), F64.min_value(), -F64.infinity()] {
+    for high in [start, floats_from(start, 8), F64.max_value(), F64.infinity()] {
+      parameter = Parameter { start, step, low, high }
+      has_room = [-8, 8].any(count => parameter.allows(floats_from(start, count)))
+      if parameter.fault() is not none or not has_room { continue }
+
+      var search = Search([parameter])
+      _ = search.ask()
+      search.tell(0.0)
+      match search.ask() {
+        some(point) => expect not (floats_from(start, -1) <= point[0] <= floats_from(start, 1))
+        none => expect max(start.abs(), step.abs()) >= 1e308
+      }
+    }
   }
 }
