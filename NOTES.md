@@ -19,9 +19,11 @@
 ## Other rules
 - The first point is exactly the start. The next ones each move one parameter by its step, or the
   other way if that would cross a bound. That value may be rounded, but the others stay exactly as
-  they were. If rounding or overflow leaves no room either way, the step ends on a bound.
+  they were. If rounding leaves no room either way, the step ends on a bound.
 - A step is cut to half of its parameter's range, and the tolerance is a fraction of the cut step. If
-  the bounds are only a float or two apart, the cut step can be too small to move it.
+  the bounds are only a few floats apart, the parameter may not be searched.
+- A tiny step is lengthened to between two and four floats, and a huge one is shortened so that it
+  can't overflow. Neither changes the tolerance.
 - A step is unusable if it isn't finite, or is too small to change the start. A fixed parameter's step
   is ignored.
 - With no parameters, or only fixed ones, the start is evaluated once. If its score is invalid, the

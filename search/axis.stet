@@ -63,12 +63,21 @@ pub fn Axis.step_from(self, value: F64) -> F64 {
   (value - step).clamp(@parameter.low, @parameter.high)
 }
 
-// How long a step from this value is. Far from the start, the caller's step would be lost in
-// rounding, here or in their function, and a restart would seem to confirm any point.
+// How long a step from this value is. One that's lost in rounding, here or in the caller's
+// function, would leave the parameter unsearched, and the simplex would seem to confirm where it
+// began.
 fn Axis.stride_at(self, value: F64) -> F64 {
+  Parameter { start, low, high, .. } = @parameter
+
   // A billionth of the way from the start. Each end is scaled first, so that this can't overflow.
-  for_distance = (value * 1e-9 - @parameter.start * 1e-9).abs()
-  max(@scale, for_distance)
+  for_distance = (value * 1e-9 - start * 1e-9).abs()
+
+  // Two to four floats, since a simplex of neighbouring floats counts as collapsed.
+  for_rounding = 2.0 * F64.epsilon() * max(value.abs(), F64.smallest_normal())
+
+  // Half of the finite range always fits on one side of the value or the other.
+  room = min(high, F64.max_value()) / 2.0 - max(low, F64.min_value()) / 2.0
+  min(max(@scale, max(for_distance, for_rounding)), room)
 }
 
 // Mirrors a coordinate back and forth until it's between the two turning points.
