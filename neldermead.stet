@@ -170,6 +170,11 @@ pub fn Search.tell(edit self, score: F64) fails NotAsked {
     }
   }
 
+  // No more trials are spent on a simplex that has collapsed.
+  claim if succeeds and @stop_reason() is none and @restarts == old @restarts {
+    not @is_collapsed()
+  }
+
   // A score that's reported twice would otherwise be credited to a point that nobody tried.
   :asked(point) = @state else fail NotAsked {}
 
