@@ -127,3 +127,11 @@ test "a step that only reaches the next float still finds the minimum" {
   expect paired.best.point[0].is_near(1.8e18 + 1e6, 256.0)
   expect paired.best.point[1].is_near(3.0, 1e-4)
 }
+
+// The best time is an odd number of floats from the start.
+test "a parameter that has run out of floats doesn't stop another from being searched" {
+  parameters = [Parameter { start: 1.8e18, step: 512.0 }, Parameter { start: 0.0, step: 1.0 }]
+  time = 1.8e18 + 256.0
+  outcome = minimise(parameters, at => ((at[0] - time) / 512.0).powi(2) + (at[1] - 0.4).powi(2))
+  expect outcome.best.point[0] == time and outcome.best.point[1].is_near(0.4, 1e-5)
+}
