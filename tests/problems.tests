@@ -135,3 +135,23 @@ test "a parameter that has run out of floats doesn't stop another from being sea
   outcome = minimise(parameters, at => ((at[0] - time) / 512.0).powi(2) + (at[1] - 0.4).powi(2))
   expect outcome.best.point[0] == time and outcome.best.point[1].is_near(0.4, 1e-5)
 }
+
+// The first parameter's step is only so many floats long, so it runs out of them before the others
+// reach their tolerance.
+test "it finds the bottom of a bowl however coarse one parameter is" {
+  floats = each(1, 2, 5, 64, 1000)
+  var rng = random.new(each(0..20))
+  start = [1.0, -1.8e18, 3e-200][rng.below(3)]
+  gap = start.nextafter(2.0 * start) - start
+  parameters = [Parameter { start, step: F64(floats) * gap }][..]
+    + List.filled(1 + rng.below(2), Parameter { start: 0.0, step: 1.0 })
+  targets = parameters.map(each => each.start + each.step * 10.0 * rng.float())
+  outcome = minimise(parameters, point => {
+    var total = 0.0
+    for i, target in targets { total += ((point[i] - target) / parameters[i].step).powi(2) }
+    total
+  })
+
+  expect outcome.best.point[0] == targets[0]
+  for i in 1..targets.size { expect outcome.best.point[i].is_near(targets[i], 1e-5) }
+}
