@@ -113,8 +113,8 @@ fn Simplex.shrink(edit self) {
   proved require @vertices.size >= 2
 
   best = @vertices[0].position
-  @move = :fill(@vertices[2..].reversed().map(vertex => toward(best, vertex.position, 0.5)))
-  @proposal = toward(best, @vertices[1].position, 0.5)
+  @move = :fill(@vertices[2..].reversed().map(vertex => halfway(best, vertex.position)))
+  @proposal = halfway(best, @vertices[1].position)
   @vertices.truncate(1)
 }
 
@@ -153,6 +153,15 @@ fn toward(from: [F64], to: [F64], fraction: F64) -> Position {
   proved require from.size == to.size
 
   List.filled_by(from.size, i => from[i] + fraction * (to[i] - from[i]))
+}
+
+// Between neighbouring floats, this picks `best`. Rounding could pick the other one every time, and
+// the simplex would then keep shrinking in its other dimensions, without searching them.
+fn halfway(best: [F64], other: [F64]) -> Position {
+  proved require best.size == other.size
+
+  middle = toward(best, other, 0.5)
+  List.filled_by(best.size, i => if middle[i] == other[i] { best[i] } else { middle[i] })
 }
 
 spec fn have_size(vertices: [Vertex], size: Int) -> Bool {
