@@ -75,7 +75,7 @@ far was invalid.
 | `:collapsed` | The simplex collapsed somewhere new, and no restart was left to confirm the point. |
 | `:out_of_evaluations` | It reached `max_evaluations`. |
 | `:no_valid_score` | The simplex collapsed, and every score was invalid. |
-| `:overflowed` | The next point was too large for a float. Usually the function has no minimum. |
+| `:overflowed` | The simplex grew too large for a float. Usually the function has no minimum, or the scores kept improving whatever was tried, which can happen within bounds too. |
 
 ## The method and its limits
 
@@ -115,7 +115,7 @@ These hold for any setup and any scores.
 
 ### Where the proofs stop
 
-- They take the code's word that the simplex has collapsed, or that the next point has overflowed.
+- They take the code's word that the simplex has collapsed, or has overflowed.
   Detecting those is only tested.
 - What's said of `minimise` and `run` is proved for a function that returns any sequence of scores
   (proved.stet). They can only end if your function does.
@@ -133,6 +133,6 @@ rule above depends on one.
 - That the moves are Nelder and Mead's. They're compared with a textbook version on random scores.
 - That it finds minima, on Rosenbrock's valley and on random convex problems with bounds.
 - That each simplex begins with one step along each parameter, while the others stay exactly still.
-- When the simplex counts as collapsed, and that `:overflowed` isn't given for ordinary numbers.
+- When the simplex counts as collapsed, and that a short search of ordinary numbers doesn't overflow.
 - That a run which is resumed after a failure ends as an unbroken one would.
 - The defaults, and which parameter and fault a refusal names.

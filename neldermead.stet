@@ -55,7 +55,8 @@ pub type Stop =
   // The simplex collapsed, and every score was invalid.
   | no_valid_score
   | out_of_evaluations
-  // The next point was too large for a float. Usually the function has no minimum.
+  // The simplex grew too large for a float. Usually the function has no minimum, or the scores kept
+  // improving whatever was tried.
   | overflowed
 
 pub data Outcome { best: Trial, stop_reason: Stop, evaluations: Int, restarts: Int }

@@ -78,3 +78,15 @@ test "with nothing to vary, the start's score decides the reason" {
   outcome = minimise(parameters, _ => score, Options { max_evaluations: each(1, 9) })
   expect outcome.stop_reason == reason and outcome.evaluations == 1 and outcome.restarts == 0
 }
+
+test "scores that always improve overflow the simplex, even within bounds" {
+  var score = 0.0, last = List<F64>()
+  outcome = minimise([Parameter { ..free, low: 0.0, high: 10.0 }], point => {
+    last = point
+    score -= 1.0
+    score
+  })
+
+  expect outcome.stop_reason == :overflowed and outcome.evaluations > 2000
+  expect outcome.best.point == last and outcome.best.score == score
+}
