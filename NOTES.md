@@ -3,9 +3,14 @@
 ## Open questions
 - **Which scores are invalid?** SPEC.md doesn't say. Here they're NaN and both infinities. Minus
   infinity counts because it usually comes from an overflow or `ln(0)`, and would otherwise beat
-  every real result for good.
+  every real result for good. The cost is that a function with no minimum, such as -x², can end as
+  `:settled` at the last point before its score overflows.
 - **What if the start is outside the bounds?** It's refused, and not moved inside, since either the
   start or the bounds must be a mistake.
+- **Should a tolerance of 1 or more be refused?** It's accepted, and the search can then say
+  `:settled` after its first steps. That would mislead someone who gave it in their own units.
+- **Should a point that was already tried reuse its score?** It's asked for again, which suits noisy
+  trials but wastes slow ones. With one bounded parameter, about a quarter of the trials are repeats.
 
 ## Rules that must always hold
 1. I'm never asked to try a point outside my bounds, or one that isn't made of finite numbers.

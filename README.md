@@ -65,7 +65,7 @@ far was invalid.
 
 | Option | Default | Meaning |
 |-|-|-|
-| `tolerance` | 1e-6 | The simplex has collapsed when it's within this fraction of a step of its best point. For slow or noisy trials, try 0.01 to 0.1. |
+| `tolerance` | 1e-6 | The simplex has collapsed when it's within this fraction of a step of its best point. For slow or noisy trials, try 0.01 to 0.1. At 1 or more, the search may stop after its first steps. |
 | `max_evaluations` | 10,000 | The limit for the whole search, restarts included. |
 | `max_restarts` | 3 | How often a collapsed simplex may be rebuilt around the best point. |
 
@@ -87,9 +87,12 @@ hit exactly.
 The search is local. It can stall short of a minimum, even when it says `:settled`, and it weakens as
 parameters multiply: Rosenbrock's valley takes about 300 evaluations with 2 parameters, 3,000 with 8,
 and more than the default limit with 20. No score is measured a second time to check it, so with
-noisy trials the best one may just have been lucky.
+noisy trials the best one may just have been lucky. But the moves can land on a point that was
+already tried, most often with one parameter, and you're then asked for it again.
 
-Nothing is random, so to resume a search in a later run, tell a new one the same scores in order.
+Nothing is random. So to resume a search in a later run, make a new one with the same setup, and for
+each saved score in order, `ask` and then `tell` it. Save the points too, and check that they match,
+since another version of this package may ask for different ones.
 
 ## What's proved
 
@@ -117,6 +120,10 @@ These hold for any setup and any scores.
 
 - They take the code's word that the simplex has collapsed, or has overflowed.
   Detecting those is only tested.
+- They say where a new simplex begins, but not that it takes real steps from there. So it's only
+  tested that a `:settled` search has looked around its answer.
+- The rule for when to restart is proved of the one function that decides it. Nothing proves that
+  other code doesn't add a restart.
 - What's said of `minimise` and `run` is proved for a function that returns any sequence of scores
   (proved.stet). They can only end if your function does.
 - `stet add` mentions "1 loop that may not terminate". That's the loop in `run`, which is proved to
@@ -131,7 +138,8 @@ rule above depends on one.
 ## What's only tested
 
 - That the moves are Nelder and Mead's. They're compared with a textbook version on random scores.
-- That it finds minima, on Rosenbrock's valley and on random convex problems with bounds.
+- That it finds minima, on Rosenbrock's valley, on random convex problems with bounds, and on
+  bowls that are up to 1e40 steps away or whose steps are only a few floats long.
 - That each simplex begins with one step along each parameter, while the others stay exactly still.
 - When the simplex counts as collapsed, and that a short search of ordinary numbers doesn't overflow.
 - That a run which is resumed after a failure ends as an unbroken one would.
