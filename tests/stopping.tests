@@ -34,10 +34,11 @@ test "it hasn't settled after crossing half of the range, however long the step 
   expect outcome.best.point == [1.0] and outcome.stop_reason == :collapsed
 }
 
+// The first contraction lands in the hole, half a step from the start.
 test "it has settled after moving exactly the tolerance, and no further" {
-  (tolerance, reason) = each((1.0, Stop.settled), (0.99, Stop.collapsed))
-  outcome = minimise([free], at => hole_at([1.0], at), Options { ..no_restarts, tolerance })
-  expect outcome.best.point == [1.0] and outcome.stop_reason == reason
+  (tolerance, reason) = each((0.5, Stop.settled), (F64.nextafter(0.5, 0.0), Stop.collapsed))
+  outcome = minimise([free], at => hole_at([0.5], at), Options { ..no_restarts, tolerance })
+  expect outcome.best.point == [0.5] and outcome.stop_reason == reason
 }
 
 test "a restart settles where that restart began, and not where the search did" {
