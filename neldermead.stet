@@ -117,9 +117,13 @@ pub fn Search.new(parameters: [Parameter], options: Options = Options {}) -> Sea
     fails SetupError {
   claim succeeds
     == (parameters.all(parameter => is_sound(parameter))
-      and options.tolerance.is_finite()
-      and options.tolerance >= 0.0
+      and 0.0 <= options.tolerance < 1.0
       and options.max_evaluations >= 1)
+
+  // The tolerance is blamed after the parameters and before the limit, and only if it's at fault.
+  claim (fails :bad_tolerance)
+    == (parameters.all(parameter => is_sound(parameter)) and not (0.0 <= options.tolerance < 1.0))
+
   claim if succeeds {
     identical(result.parameters, parameters) and identical(result.options, options)
   }

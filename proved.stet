@@ -26,6 +26,9 @@ pub fn by_hand(
     every point in asked { is_point_in_bounds(point, parameters) }
   }
 
+  // A setup that's refused has had nothing tried.
+  claim if fails { asked.size == old asked.size }
+
   claim if succeeds { 1 <= asked.size - old asked.size <= options.max_evaluations }
   claim if succeeds { result.evaluations == asked.size - old asked.size }
 

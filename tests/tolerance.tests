@@ -1,4 +1,6 @@
 // Which tolerances are accepted, and that those leave room for a search.
+import random
+
 import neldermead { Options, Parameter, Search, minimise }
 
 const free = Parameter { start: 0.0, step: 1.0 }
@@ -27,4 +29,42 @@ test "a tolerance of exactly one step is refused" {
     at => at.sum(value => (value + 30.0).powi(2)),
     options,
   ) fails :bad_tolerance
+}
+
+// The bottom of each bowl is 20 to 40 steps away. The starts and steps add up exactly, so that
+// rounding doesn't shorten a step.
+test "no tolerance that's accepted ends a search on a slope at its first steps" (
+  drawn: F64,
+  seed: u16,
+) {
+  tolerance = each(drawn, drawn.abs().floor_mod(2.0), F64.nextafter(1.0, 0.0), 1.0)
+  var rng = random.new(seed)
+  parameters = List.filled_by(1 + rng.below(3), _ => {
+    step = [1.0, -1.0, 100.0, -0.125, 1e9][rng.below(5)]
+    start = F64(rng.below(21) - 10) * step
+    reach = [50.0 * step.abs(), F64.infinity()][rng.below(2)]
+    Parameter { start, step, low: start - reach, high: start + reach }
+  })
+
+  targets = parameters.map(each => {
+    each.start + each.step * (20.0 + 20.0 * rng.float()) * [1.0, -1.0][rng.below(2)]
+  })
+
+  var search = Search(parameters, Options { tolerance }) catch :bad_tolerance { return }
+  var scores = List<F64>()
+  outcome = search.run(point => {
+    var total = 0.0
+    for i, target in targets { total += ((point[i] - target) / parameters[i].step).powi(2) }
+    scores.push(total)
+    total
+  })
+
+  first_scores = scores.first_items(1 + parameters.size)
+  expect outcome.best.score is some(best) and first_scores.all(score => best < score)
+
+  // A looser tolerance can be met by the first few moves, a long way from the bottom.
+  if tolerance > 0.8 { return }
+  for i, target in targets {
+    expect outcome.best.point[i].is_near(target, 3.0 * parameters[i].step.abs())
+  }
 }
