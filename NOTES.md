@@ -7,8 +7,6 @@
   `:settled` at the last point before its score overflows.
 - **What if the start is outside the bounds?** It's refused, and not moved inside, since either the
   start or the bounds must be a mistake.
-- **Should a tolerance of 1 or more be refused?** It's accepted, and the search can then say
-  `:settled` after its first steps. That would mislead someone who gave it in their own units.
 - **Should a point that was already tried reuse its score?** It's asked for again, which suits noisy
   trials but wastes slow ones. With one bounded parameter, about a quarter of the trials are repeats.
 
@@ -20,6 +18,8 @@
 4. An invalid score never beats a valid one.
 5. Driving the search by hand gives me the same points as the convenience call.
 6. The search always ends, and never asks for more evaluations than I allowed.
+7. A tolerance of 1 or more is refused before I've tried anything, and no tolerance from 0 up to but
+   not including 1 is ever the reason for a refusal.
 
 ## Other rules
 - The first point is exactly the start. The next ones each move one parameter by its step, or the
@@ -31,6 +31,8 @@
   can't overflow. Neither changes the tolerance.
 - A step is unusable if it isn't finite, or is too small to change the start. A fixed parameter's step
   is ignored.
+- A bad parameter is reported before a bad tolerance, and a bad tolerance before a bad limit on
+  evaluations. The options are checked even when there's nothing to vary.
 - With no parameters, or only fixed ones, the start is evaluated once. If its score is invalid, the
   reason is `:no_valid_score` and not `:settled`.
 - A restart takes the original steps from the best point in the same way, and reuses its score. But

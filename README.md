@@ -65,9 +65,14 @@ far was invalid.
 
 | Option | Default | Meaning |
 |-|-|-|
-| `tolerance` | 1e-6 | The simplex has collapsed when it's within this fraction of a step of its best point. For slow or noisy trials, try 0.01 to 0.1. At 1 or more, the search may stop after its first steps. |
+| `tolerance` | 1e-6 | The simplex has collapsed when it's within this fraction of a step of its best point. It must be at least 0 and less than 1. For slow or noisy trials, try 0.01 to 0.1. |
 | `max_evaluations` | 10,000 | The limit for the whole search, restarts included. |
 | `max_restarts` | 3 | How often a collapsed simplex may be rebuilt around the best point. |
+
+The tolerance isn't in your own units, so divide by the step. For "within 5 rpm, with a step of 100",
+give 5 / 100, which is `Options { tolerance: 0.05 }`. If the step is more than half of the range
+between the bounds, divide by that half instead. With several parameters, use the smallest of their
+fractions. A tolerance below 1 that was meant in your own units can't be recognised, and is accepted.
 
 | Stop reason | Meaning |
 |-|-|
@@ -101,7 +106,9 @@ These hold for any setup and any scores.
 - Every point that you're asked to try is finite and within your bounds, and so is the answer. The
   first point is exactly the start, and asking again before you report a score changes nothing.
 - A search starts exactly when each start is finite and within its bounds, each step that's needed is
-  usable, and the options are in range. So impossible bounds are always refused.
+  usable, the tolerance is at least 0 and less than 1, and at least one evaluation is allowed. So
+  impossible bounds are always refused. Nothing is tried before a refusal.
+- A refusal blames the tolerance exactly when that's out of range and every parameter is sound.
 - Once you've reported a score, the answer is a point that you were asked to try, with the score that
   you gave it, and no valid score in any restart was lower. It's the earliest of those that tie, and
   it's invalid only if they all were.
@@ -140,6 +147,8 @@ rule above depends on one.
 - That the moves are Nelder and Mead's. They're compared with a textbook version on random scores.
 - That it finds minima, on Rosenbrock's valley, on random convex problems with bounds, and on
   bowls that are up to 1e40 steps away or whose steps are only a few floats long.
+- That an accepted tolerance lets a search on a slope get past its first steps, where those are taken
+  in full.
 - That each simplex begins with one step along each parameter, while the others stay exactly still.
 - When the simplex counts as collapsed, and that a short search of ordinary numbers doesn't overflow.
 - That a run which is resumed after a failure ends as an unbroken one would.

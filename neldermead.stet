@@ -17,7 +17,7 @@ pub type Trial = trial.Trial
 
 pub data Options {
   // The simplex has collapsed when, in every parameter, it's within this fraction of a step of its
-  // best point.
+  // best point. It has to be at least 0 and less than 1.
   tolerance: F64 = 1e-6,
   // This covers the whole search, restarts included.
   max_evaluations: Int = 10_000,
@@ -32,7 +32,8 @@ SetupError is Shown {
   fn text(self) -> Text {
     match self {
       :bad_parameter(index, fault) => "parameters[{index}]: {fault.description}"
-      :bad_tolerance => "tolerance must be finite and not negative"
+      :bad_tolerance =>
+        "tolerance is a fraction of the step, and must be at least 0 and less than 1"
       :no_evaluations_allowed => "max_evaluations must be at least 1"
     }
   }
@@ -134,7 +135,8 @@ pub fn Search.new(parameters: [Parameter], options: Options = Options {}) -> Sea
     if parameter.fault() is some(fault) { fail :bad_parameter(index, fault) }
   }
 
-  if not (0.0 <= options.tolerance < F64.infinity()) { fail :bad_tolerance }
+  // At 1 or more, the first simplex could count as collapsed before it had made a move.
+  if not (0.0 <= options.tolerance < 1.0) { fail :bad_tolerance }
   if options.max_evaluations < 1 { fail :no_evaluations_allowed }
   Search { parameters, options, state: :ready(parameters.map(parameter => parameter.start)) }
 }

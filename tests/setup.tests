@@ -34,6 +34,7 @@ test "a refusal says what to change" {
     == "parameters[0]: its start must be a finite number within its bounds"
   expect "{SetupError.bad_parameter(2, :bad_step)}"
     == "parameters[2]: its step must be finite, and large enough to change its start"
-  expect "{SetupError.bad_tolerance}" == "tolerance must be finite and not negative"
+  expect "{SetupError.bad_tolerance}"
+    == "tolerance is a fraction of the step, and must be at least 0 and less than 1"
   expect "{SetupError.no_evaluations_allowed}" == "max_evaluations must be at least 1"
 }

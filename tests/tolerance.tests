@@ -31,6 +31,28 @@ test "a tolerance of exactly one step is refused" {
   ) fails :bad_tolerance
 }
 
+test "a bad tolerance is refused even when there's nothing to vary" {
+  parameters = List.filled(each(0, 1), Parameter { start: 2.0, step: 1.0, low: 2.0, high: 2.0 })
+  options = Options { tolerance: 1.0 }
+  expect Search(parameters, options) fails :bad_tolerance
+  expect minimise(parameters, _ => panic("it was refused"), options) fails :bad_tolerance
+}
+
+test "a bad tolerance is reported after a bad parameter, and before a bad limit" {
+  options = Options { tolerance: 2.0, max_evaluations: 0 }
+  expect Search([speed], options) fails :bad_tolerance
+  expect Search([Parameter { ..speed, start: 3001.0 }], options) fails :bad_parameter(0, :bad_start)
+}
+
+test "a tolerance from 0 up to the last float below 1 finds the speed" {
+  (tolerance, evaluations) =
+    each((0.0, 217), (5.0 / 100.0, 33), (0.999, 17), (F64.nextafter(1.0, 0.0), 17))
+  outcome = minimise([speed], speed_score, Options { tolerance })
+  expect outcome.best.point == [400.0] and outcome.best.score == 0.0
+  expect outcome.stop_reason == :settled
+  expect outcome.evaluations == evaluations and outcome.restarts == 1
+}
+
 // The bottom of each bowl is 20 to 40 steps away. The starts and steps add up exactly, so that
 // rounding doesn't shorten a step.
 test "no tolerance that's accepted ends a search on a slope at its first steps" (
