@@ -76,6 +76,14 @@ test "no setup that's accepted stops at the top of a slope" {
   expect outcome.best.point[0].is_near(bottom, 2.0 * gap)
 }
 
+// Returns the value that's asked for after the start, or none if the search stops there.
+fn second_value(parameter: Parameter) -> F64? {
+  var search = Search([parameter])
+  _ = search.ask()
+  search.tell(0.0)
+  search.ask().map(point => point[0])
+}
+
 // A simplex of neighbouring floats counts as collapsed, so it would stop without searching.
 test "the first step goes further than the next float, wherever the bounds leave room" {
   start = each(sizes) * each(1.0, -1.0)
@@ -86,13 +94,27 @@ test "the first step goes further than the next float, wherever the bounds leave
       has_room = [-8, 8].any(count => parameter.allows(floats_from(start, count)))
       if parameter.fault() is not none or not has_room { continue }
 
-      var search = Search([parameter])
-      _ = search.ask()
-      search.tell(0.0)
-      match search.ask() {
-        some(point) => expect not (floats_from(start, -1) <= point[0] <= floats_from(start, 1))
+      match second_value(parameter) {
+        some(value) => expect not (floats_from(start, -1) <= value <= floats_from(start, 1))
         none => expect max(start.abs(), step.abs()) >= 1e308
       }
     }
   }
+}
+
+test "a step of one float from 1e16 is lengthened to two" {
+  expect second_value(Parameter { start: 1e16, step: 2.0 }) == 1e16 + 4.0
+}
+
+// The nudge puts some starts on each side of a power of two, where the gap between floats changes.
+test "a tiny step is lengthened to between two and four floats" (drawn: F64) {
+  size = each(drawn.abs(), 0.0, F64.smallest_normal(), 1.0, 1.9, 1e16, 1e308)
+  nudge = each(-3, -1, 0, 1)
+  start = floats_from(size, nudge) * each(1.0, -1.0)
+  direction = each(1, -1)
+  if not (floats_from(start.abs(), 4) < F64.infinity()) { return }
+
+  gap = floats_from(start.abs(), 1) - start.abs()
+  reached = second_value(Parameter { start, step: gap * F64(direction) })
+  expect [2, 3, 4].any(count => reached == floats_from(start, count * direction))
 }
