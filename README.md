@@ -150,6 +150,7 @@ rule above depends on one.
 - That an accepted tolerance lets a search on a slope get past its first steps, where those are taken
   in full.
 - That each simplex begins with one step along each parameter, while the others stay exactly still.
+- That a tiny step is lengthened to between two and four floats, and a huge one is shortened to fit.
 - When the simplex counts as collapsed, and that a short search of ordinary numbers doesn't overflow.
 - That a run which is resumed after a failure ends as an unbroken one would.
 - The defaults, and which parameter and fault a refusal names.

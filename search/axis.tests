@@ -59,6 +59,38 @@ test "a step turns back if it would overflow" {
   expect axis_for(-infinity, infinity, 1e308).step_from(1e308) == 0.0
 }
 
+// The numbers are in units of 1e307, so that the test's own arithmetic can't overflow.
+test "a huge step is shortened to half of the finite range, and only turns back if it must" {
+  unit = 1e307
+  largest = F64.max_value() / unit
+  low = each(-infinity, -17.0, -5.0, 0.0, 10.0)
+  high = each(-10.0, 0.0, 5.0, 17.0, infinity)
+  bottom = max(low, -largest)
+  top = min(high, largest)
+  if bottom >= top { return }
+
+  for fraction in [0.01, 0.27, 0.49, 0.51, 0.73, 0.99] {
+    start = bottom + fraction * (top - bottom)
+    for step in [3.0, -3.0, 10.0, -10.0, 17.9, -17.9] {
+      axis = Axis.new(Parameter {
+        start: start * unit,
+        step: step * unit,
+        low: low * unit,
+        high: high * unit,
+      })
+
+      shortened = step.clamp((bottom - top) / 2.0, (top - bottom) / 2.0)
+      expected = if bottom <= start + shortened <= top {
+        start + shortened
+      } else {
+        start - shortened
+      }
+
+      expect (axis.step_from(start * unit) / unit).is_near(expected, 1e-12)
+    }
+  }
+}
+
 test "the widest range still cuts a step" {
   expect axis_for(-1e308, 1e308, F64.max_value()).scale == 1e308
 }

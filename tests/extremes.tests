@@ -118,3 +118,8 @@ test "a tiny step is lengthened to between two and four floats" (drawn: F64) {
   reached = second_value(Parameter { start, step: gap * F64(direction) })
   expect [2, 3, 4].any(count => reached == floats_from(start, count * direction))
 }
+
+test "a step of 1e308 with no room to land is shortened, and still goes up" {
+  reached = second_value(Parameter { start: 1.2e308, step: 1e308, low: 1e308 })
+  expect reached is some(value) and 1.598e308 < value < 1.599e308
+}
