@@ -1,14 +1,7 @@
 # Notes
 
 ## Open questions
-- **Which scores are invalid?** SPEC.md doesn't say. Here they're NaN and both infinities. Minus
-  infinity counts because it usually comes from an overflow or `ln(0)`, and would otherwise beat
-  every real result for good. The cost is that a function with no minimum, such as -x², can end as
-  `:settled` at the last point before its score overflows.
-- **What if the start is outside the bounds?** It's refused, and not moved inside, since either the
-  start or the bounds must be a mistake.
-- **Should a point that was already tried reuse its score?** It's asked for again, which suits noisy
-  trials but wastes slow ones. With one bounded parameter, about a quarter of the trials are repeats.
+None.
 
 ## Rules that must always hold
 1. I'm never asked to try a point outside my bounds, or one that isn't made of finite numbers.
@@ -25,8 +18,8 @@
 - The first point is exactly the start. The next ones each move one parameter by its step, or the
   other way if that would cross a bound. That value may be rounded, but the others stay exactly as
   they were. If rounding leaves no room either way, the step ends on a bound.
-- A step is cut to half of its parameter's range, and the tolerance is a fraction of the cut step. If
-  the bounds are only a few floats apart, the parameter may not be searched.
+- A step is cut to half of its parameter's range, and the tolerance is a fraction of the cut step.
+- Bounds that are only a few floats apart may go unsearched.
 - A tiny step is lengthened to between two and four floats, and a huge one is shortened so that it
   can't overflow. Neither changes the tolerance.
 - A step is unusable if it isn't finite, or is too small to change the start. A fixed parameter's step

@@ -48,7 +48,8 @@ demo/main.stet fits a reaction curve and tunes a simulated motor controller.
 ## Reference
 
 A `Parameter` has a `start`, a `step`, and optionally `low` and `high`, which are inclusive. Choose a
-step that makes a clear difference to the score. Equal bounds hold a parameter fixed.
+step that makes a clear difference to the score. Equal bounds hold a parameter fixed. A start outside
+its bounds is refused, and not moved inside.
 
 | Call | What it does |
 |-|-|
@@ -61,7 +62,8 @@ step that makes a clear difference to the score. Equal bounds hold a parameter f
 | `search.stop_reason()` | Why the search stopped, or none if it hasn't. |
 
 NaN and both infinities are invalid scores, and rank worst. `best.score` is none if every score so
-far was invalid.
+far was invalid. Minus infinity counts because it usually comes from an overflow or `ln(0)`. So a
+function with no minimum, such as -x², can end as `:settled` just before its score overflows.
 
 | Option | Default | Meaning |
 |-|-|-|
@@ -80,7 +82,7 @@ fractions. A tolerance below 1 that was meant in your own units can't be recogni
 | `:collapsed` | The simplex collapsed somewhere new, and no restart was left to confirm the point. |
 | `:out_of_evaluations` | It reached `max_evaluations`. |
 | `:no_valid_score` | The simplex collapsed, and every score was invalid. |
-| `:overflowed` | The simplex grew too large for a float. Usually the function has no minimum, or the scores kept improving whatever was tried, which can happen within bounds too. |
+| `:overflowed` | The simplex grew too large for a float. Usually the function has no minimum, or the scores kept improving whatever was tried, which can happen within bounds too. The best point is kept. |
 
 ## The method and its limits
 
