@@ -1,7 +1,11 @@
 # Notes
 
 ## Open questions
-None.
+- **Should a search go on when a tolerance near 1 is met almost at once?** It stops as `:settled`,
+  since such a tolerance has to be accepted and accepted searches mustn't change. With 0.9, three
+  parameters whose minimum is 30 steps away settle after 6 trials, less than a step from the start.
+  It can take just 2 trials if the first step is rounded or shortened to within the tolerance, as
+  with a start of 1e16, a step of 4.9 and a tolerance of 0.82.
 
 ## Rules that must always hold
 1. I'm never asked to try a point outside my bounds, or one that isn't made of finite numbers.

@@ -75,6 +75,7 @@ The tolerance isn't in your own units, so divide by the step. For "within 5 rpm,
 give 5 / 100, which is `Options { tolerance: 0.05 }`. If the step is more than half of the range
 between the bounds, divide by that half instead. With several parameters, use the smallest of their
 fractions. A tolerance below 1 that was meant in your own units can't be recognised, and is accepted.
+Keep well below 1, since at 0.9 a search can say `:settled` after a few trials, far from a minimum.
 
 | Stop reason | Meaning |
 |-|-|
@@ -149,8 +150,8 @@ rule above depends on one.
 - That the moves are Nelder and Mead's. They're compared with a textbook version on random scores.
 - That it finds minima, on Rosenbrock's valley, on random convex problems with bounds, and on
   bowls that are up to 1e40 steps away or whose steps are only a few floats long.
-- That an accepted tolerance lets a search on a slope get past its first steps, where those are taken
-  in full.
+- That an accepted tolerance lets a search on a slope get past its first steps, unless those were
+  rounded or shortened to within the tolerance.
 - That each simplex begins with one step along each parameter, while the others stay exactly still.
 - That a tiny step is lengthened to between two and four floats, and a huge one is shortened to fit.
 - When the simplex counts as collapsed, and that a short search of ordinary numbers doesn't overflow.

@@ -90,3 +90,22 @@ test "no tolerance that's accepted ends a search on a slope at its first steps" 
     expect outcome.best.point[i].is_near(target, 3.0 * parameters[i].step.abs())
   }
 }
+
+// These two keep the open question in NOTES.md true. Neither answer is a good one.
+test "a tolerance near 1 can be met by the first expansion" {
+  options = Options { tolerance: 0.9 }
+  outcome = minimise([free; 3], at => at.sum(value => (value - 30.0).powi(2)), options)
+  expect outcome.stop_reason == :settled and outcome.evaluations == 6
+  expect outcome.best.point.all(value => value.is_near(8.0 / 9.0, 1e-12))
+}
+
+test "a first step that's rounded or shortened to within the tolerance ends the search" {
+  (parameter, tolerance) = each(
+    (Parameter { start: 0.7, step: 0.1 }, F64.nextafter(1.0, 0.0)),
+    (Parameter { start: 1e16, step: 4.9 }, 0.82),
+    (Parameter { start: 1.2e308, step: 1e308, low: 1e308 }, 0.7),
+  )
+
+  outcome = minimise([parameter], point => point[0], Options { tolerance })
+  expect outcome.stop_reason == :settled and outcome.evaluations == 2
+}
