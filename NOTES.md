@@ -1,11 +1,7 @@
 # Notes
 
 ## Open questions
-- **Should a search go on when a tolerance near 1 is met almost at once?** It stops as `:settled`,
-  since such a tolerance has to be accepted and accepted searches mustn't change. With 0.9, three
-  parameters whose minimum is 30 steps away settle after 6 trials, less than a step from the start.
-  It can take just 2 trials if the first step is rounded or shortened to within the tolerance, as
-  with a start of 1e16, a step of 4.9 and a tolerance of 0.82.
+None.
 
 ## Rules that must always hold
 1. I'm never asked to try a point outside my bounds, or one that isn't made of finite numbers.
@@ -17,6 +13,12 @@
 6. The search always ends, and never asks for more evaluations than I allowed.
 7. A tolerance of 1 or more is refused before I've tried anything, and no tolerance from 0 up to but
    not including 1 is ever the reason for a refusal.
+8. A notched parameter is always at one of its settings, in every point and in the answer, and a
+   search that varies one never has me score a point twice.
+9. When a search says settled or collapsed, I've tried every neighbour of the answer, and none was
+   better.
+10. All of these hold with notches too, and a search without notches gives the same points, answer and
+    stop reason as it did before there were notches.
 
 ## Other rules
 - The first point is exactly the start. The next ones each move one parameter by its step, or the
@@ -37,3 +39,17 @@
 - There's no restart if the simplex collapsed where it began, or if no score has been valid.
 - If the simplex collapses on the last evaluation allowed, the search only reports
   `:out_of_evaluations` if it would otherwise have restarted.
+- A tolerance near 1 may be met almost at once, and the search then stops as `:settled`.
+
+### With notches
+- The settings are start + k × notch, for each whole k, within the bounds. A sum within a millionth
+  of a notch of a bound is exactly that bound, but the start always stays as it was given.
+- A parameter whose only setting is its start is held fixed. Its step and notch are still checked,
+  unless its bounds are equal.
+- A notch is unusable unless it's finite, above zero, and changes the start in both directions. The
+  bounds, the start and the step are checked first.
+- A step goes to the nearest setting, and is at least one notch.
+- The tolerance is always checked, but only applies to smooth parameters.
+- If a neighbour is better, the search carries on from there. That isn't a restart.
+- A search that varies a notched parameter covers long distances in few trials, ends promptly when it
+  has nothing new to try, and is only out of evaluations if it had a new point to ask for.

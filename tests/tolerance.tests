@@ -91,7 +91,7 @@ test "no tolerance that's accepted ends a search on a slope at its first steps" 
   }
 }
 
-// These two keep the open question in NOTES.md true. Neither answer is a good one.
+// These two are why README.md warns against a tolerance near 1. Neither answer is a good one.
 test "a tolerance near 1 can be met by the first expansion" {
   options = Options { tolerance: 0.9 }
   outcome = minimise([free; 3], at => at.sum(value => (value - 30.0).powi(2)), options)
