@@ -1,0 +1,44 @@
+// A search without notches asks for exactly the points that it did before there were notches.
+import random
+
+import neldermead { Options, Parameter, Search }
+
+fn any_parameter(edit rng: random.Rng) -> Parameter {
+  start = 20.0 * rng.float() - 10.0
+  Parameter {
+    start,
+    step: [0.1, -1.0, 3.0, 1e307][rng.below(4)],
+    low: start - [0.0, rng.float(), 9.0, F64.infinity()][rng.below(4)],
+    high: start + [0.0, rng.float(), 9.0, F64.infinity()][rng.below(4)],
+  }
+}
+
+fn mix(hash: u64, number: u64) -> u64 { (hash ^ number ^ (hash >> 29)) *% 0x100000001b3 }
+
+// The hash was recorded before notches were added. It covers every point, answer and stop reason.
+test "500 smooth searches go as they always have" {
+  var rng = random.new(1), hash: u64 = 0
+  for _ in 0..500 {
+    parameters = List.filled_by(1 + rng.below(4), _ => any_parameter(edit rng))
+    options = Options {
+      tolerance: [0.0, 1e-6, 0.05, 0.9][rng.below(4)],
+      max_evaluations: 1 + rng.below([20, 600][rng.below(2)]),
+      max_restarts: rng.below(4),
+    }
+
+    target = 10.0 * rng.float()
+    noise = [0.0, 0.5][rng.below(2)]
+    cutout = 600.0 * rng.float()
+    var search = Search(parameters, options)
+    outcome = search.run(point => {
+      for value in point { hash = mix(hash, value.bits()) }
+      score = point.sum(value => (value - target) * (value - target)) + noise * rng.float()
+      if score > cutout { F64.nan() } else { score }
+    })
+
+    for value in outcome.best.point { hash = mix(hash, value.bits()) }
+    hash = mix(mix(hash, u64(Int(outcome.stop_reason))), u64(outcome.restarts))
+  }
+
+  expect hash == 15432988066557749428
+}
