@@ -1,0 +1,66 @@
+// The settings of a parameter that has a notch.
+//
+// A setting is worked out from its count of notches from the start, so it's the very same number
+// however a search came to it. A count is a whole float, since it may not fit in an Int.
+
+pub data Dial { start: F64, notch: F64, low: F64, high: F64 }
+
+// Returns the setting that's `count` notches from the start, or none if that's out of bounds.
+pub fn Dial.setting(self, count: F64) -> F64? {
+  if count == 0.0 { return @start }
+
+  // The product can overflow where the sum wouldn't.
+  offset = count * @notch
+  @fit(if offset.is_finite() { @start + offset } else { count.mul_add(@notch, @start) })
+}
+
+pub fn Dial.has_one_setting(self) -> Bool { @setting(-1.0) is none and @setting(1.0) is none }
+
+// Returns the setting that's nearest to a value within the bounds, or the lower of two that tie.
+pub fn Dial.nearest(self, value: F64) -> F64? {
+  @settings_around(value).min_by(setting => (setting - value).abs())
+}
+
+// Returns the next setting below this one and the next above it, where there are any.
+pub fn Dial.beside(self, setting: F64) -> List<F64> {
+  around = @settings_around(setting)
+  var found = List<F64>()
+  if around.last_where(other => other < setting) is some(below) { found.push(below) }
+  if around.first_where(other => other > setting) is some(above) { found.push(above) }
+  found
+}
+
+// Returns none for a sum that's out of bounds. One that only rounding could have parted from a
+// bound becomes that bound.
+fn Dial.fit(self, sum: F64) -> F64? {
+  if not sum.is_finite() { return none }
+  if sum.is_near(@low, @notch / 1e6) { return @low }
+  if sum.is_near(@high, @notch / 1e6) { return @high }
+  if @low <= sum <= @high { sum } else { none }
+}
+
+// Returns a few settings on each side of a value, lowest first, and perhaps with repeats.
+fn Dial.settings_around(self, value: F64) -> List<F64> {
+  middle = @count_to(value).round()
+
+  // With too many notches to count, they're so much finer than floats that every float is a
+  // setting.
+  if not middle.is_finite() {
+    floats = [value.nextafter(-F64.infinity()), value, value.nextafter(F64.infinity())]
+    return floats.filter(float => @fit(float) is not none and not @count_to(float).is_finite())
+  }
+
+  // Far from the start, whole floats are more than 1 apart, and up to six counts in a row can round
+  // to the same setting. Eight each way reaches past those.
+  gap = max(1.0, middle.abs() * F64.epsilon() / 2.0)
+  var settings = List<F64>()
+  for i in -8..=8 {
+    if @setting((middle + F64(i) * gap).round()) is some(setting) { settings.push(setting) }
+  }
+
+  settings
+}
+
+// Roughly how many notches a value is from the start. Each is halved first, since their difference
+// could overflow.
+fn Dial.count_to(self, value: F64) -> F64 { (value / 2.0 - @start / 2.0) / @notch * 2.0 }
