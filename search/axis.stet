@@ -14,6 +14,8 @@
 //
 // So a minimum on a bound looks like any other smooth minimum. Don't replace this with clamping,
 // which flattens the simplex against the bound and then misses minima that lie just inside it.
+//
+// If the parameter has a notch, the value is then rounded to the nearest setting.
 
 import ./parameter { Parameter, cut_step, is_in_bounds }
 
@@ -39,7 +41,13 @@ pub fn Axis.value_at(self, coordinate: F64) -> F64? {
   if not value.is_finite() { return none }
 
   // This only corrects rounding.
-  value.clamp(@parameter.low, @parameter.high)
+  inside = value.clamp(@parameter.low, @parameter.high)
+  if @parameter.dial() is some(dial) { dial.nearest(inside) } else { inside }
+}
+
+// How close two values have to be, to count as the same place.
+pub fn Axis.nearness(self, tolerance: F64) -> F64 {
+  if @parameter.notch is some(notch) { notch / 2.0 } else { tolerance * @scale }
 }
 
 // Returns a coordinate that stands for a value, give or take rounding.
@@ -57,6 +65,7 @@ pub fn Axis.coordinate_of(self, value: F64) -> F64 {
 // Returns the value that's a step away. It steps the other way if there isn't room.
 pub fn Axis.step_from(self, value: F64) -> F64 {
   step = @stride_at(value).copysign(@parameter.step)
+  if @parameter.dial()?.step_from(value, step) is some(setting) { return setting }
   if @parameter.allows(value + step) { return value + step }
 
   // Where a step is half of the range, rounding can put it just outside in both directions.

@@ -70,7 +70,7 @@ pub fn Descent.tell(edit self, trial: Trial) { @simplex.tell(trial.cost()) }
 
 // This doesn't ask the scores to agree as well, since noisy ones never would.
 pub fn Descent.has_collapsed(self, tolerance: F64) -> Bool {
-  @simplex.has_collapsed(@dimensions.map(each => tolerance * each.axis.scale))
+  @simplex.has_collapsed(@dimensions.map(each => each.axis.nearness(tolerance)))
 }
 
 pub fn Descent.began_near(self, point: [F64], tolerance: F64) -> Bool {
@@ -81,7 +81,7 @@ pub fn Descent.began_near(self, point: [F64], tolerance: F64) -> Bool {
   }
 
   @dimensions.all(each => {
-    is_within(@origin[each.index], point[each.index], tolerance * each.axis.scale)
+    is_within(@origin[each.index], point[each.index], each.axis.nearness(tolerance))
   })
 }
 

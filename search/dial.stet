@@ -30,6 +30,15 @@ pub fn Dial.beside(self, setting: F64) -> List<F64> {
   found
 }
 
+// Returns the setting that's a step away, and at least one notch. It steps the other way if there
+// isn't room.
+pub fn Dial.step_from(self, setting: F64, step: F64) -> F64? {
+  stride = max(step.abs(), @notch).copysign(step)
+  target = @fit(setting + stride) else (setting - stride).clamp(@low, @high)
+  others = @settings_around(target).filter(other => other != setting)
+  others.min_by(other => (other - target).abs())
+}
+
 // Returns none for a sum that's out of bounds. One that only rounding could have parted from a
 // bound becomes that bound.
 fn Dial.fit(self, sum: F64) -> F64? {

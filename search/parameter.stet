@@ -1,26 +1,38 @@
 // What the caller says about each number to be tuned, and whether a search can start from that.
 
+import ./dial { Dial }
+
 pub data Parameter {
   // The first value to try. It has to be within the bounds.
   start: F64,
   // How far to move at first, and in which direction. The tolerance is a fraction of this too.
   step: F64,
-  // Both bounds are inclusive. If they're equal, the parameter is held fixed and its step is
-  // unused.
+  // Both bounds are inclusive. If they're equal, the parameter is held fixed and its step and
+  // notch are unused.
   low: F64 = -F64.infinity(),
   high: F64 = F64.infinity(),
+  // The distance between its settings, which are counted from the start. Without one, it's smooth.
+  notch: F64? = none,
 }
 
 pub table Fault     | description: Str {
   impossible_bounds | "no finite number lies within its bounds"
   bad_start         | "its start must be a finite number within its bounds"
   bad_step          | "its step must be finite, and large enough to change its start"
+  bad_notch         | "its notch must be finite, above zero, and large enough to change its start"
 }
 
-// Whether the caller may be asked to try this value.
+// Whether this value is finite and within the bounds. It needn't be a setting.
 pub fn Parameter.allows(self, value: F64) -> Bool { value.is_finite() and @low <= value <= @high }
 
-pub fn Parameter.is_fixed(self) -> Bool { @low == @high }
+// Whether the start is the only value that it can take.
+pub fn Parameter.is_fixed(self) -> Bool { @low == @high or (@dial()?.has_one_setting() else false) }
+
+// Returns none if the parameter is smooth, or if its notch is ignored.
+internal fn Parameter.dial(self) -> Dial? {
+  if @low == @high { return none }
+  Dial { start: @start, notch: try @notch, low: @low, high: @high }
+}
 
 // Returns the first reason why a search can't start from this parameter, if there is one.
 pub fn Parameter.fault(self) -> Fault? {
@@ -38,11 +50,15 @@ pub fn Parameter.fault(self) -> Fault? {
   }
 
   if not @allows(@start) { return :bad_start }
-  if @is_fixed() { return none }
+  if @low == @high { return none }
+  if not @can_move_by(@step) { return :bad_step }
+  if @notch is some(notch) and not (notch > 0.0 and @can_move_by(notch)) { return :bad_notch }
+  none
+}
 
-  // A step that's lost in rounding would leave the parameter unsearched, with no sign of that.
-  moves = @start + @step != @start and @start - @step != @start
-  if @step.is_finite() and moves { none } else { :bad_step }
+// A distance that's lost in rounding would leave the parameter unsearched, with no sign of that.
+fn Parameter.can_move_by(self, distance: F64) -> Bool {
+  distance.is_finite() and @start + distance != @start and @start - distance != @start
 }
 
 // The claims are written in these terms, which are kept apart from the code that they check.
@@ -56,9 +72,13 @@ pub spec fn is_point_in_bounds(point: [F64], parameters: [Parameter]) -> Bool {
 }
 
 pub spec fn is_sound(parameter: Parameter) -> Bool {
-  Parameter { start, step, low, high } = parameter
+  Parameter { start, step, low, high, notch } = parameter
   is_in_bounds(start, parameter)
     and (low == high or (step.is_finite() and start + step != start and start - step != start))
+    and (low == high
+      or if notch is some(gap) {
+        0.0 < gap < F64.infinity() and start + gap != start and start - gap != start
+      })
 }
 
 // The size of the step, but at most half of the range.

@@ -6,7 +6,7 @@ const free = Parameter { start: 0.0, step: 1.0 }
 test "the defaults are the ones that README.md gives" {
   documented = Options { tolerance: 1e-6, max_evaluations: 10_000, max_restarts: 3 }
   expect Options {} == documented and Search([free]).options == documented
-  expect free.low == -F64.infinity() and free.high == F64.infinity()
+  expect free.low == -F64.infinity() and free.high == F64.infinity() and free.notch is none
 }
 
 // The simplex lies between 0 and a step. Each halving takes a reflection, a contraction and a
@@ -34,6 +34,8 @@ test "a refusal says what to change" {
     == "parameters[0]: its start must be a finite number within its bounds"
   expect "{SetupError.bad_parameter(2, :bad_step)}"
     == "parameters[2]: its step must be finite, and large enough to change its start"
+  expect "{SetupError.bad_parameter(1, :bad_notch)}"
+    == "parameters[1]: its notch must be finite, above zero, and large enough to change its start"
   expect "{SetupError.bad_tolerance}"
     == "tolerance is a fraction of the step, and must be at least 0 and less than 1"
   expect "{SetupError.no_evaluations_allowed}" == "max_evaluations must be at least 1"
