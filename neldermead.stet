@@ -8,6 +8,7 @@ pub module
 must not panic
 
 import ./search/descent { Descent }
+import ./search/history { History }
 import ./search/parameter { are_near, is_point_in_bounds, is_sound }
 import ./search/trial { Report, is_best_of, is_earliest_of }
 
@@ -74,6 +75,8 @@ pub type Search {
   state: State,
   // This is none until the start has a score.
   descent: Descent? = none,
+  // This is none unless a notched parameter can vary.
+  history: History?,
   // Every score that `tell` has accepted, across all restarts.
   reports: ProofOnly<List<Report>> = proof_only([]),
 }
@@ -138,7 +141,14 @@ pub fn Search.new(parameters: [Parameter], options: Options = Options {}) -> Sea
   // At 1 or more, the first simplex could count as collapsed before it had made a move.
   if not (0.0 <= options.tolerance < 1.0) { fail :bad_tolerance }
   if options.max_evaluations < 1 { fail :no_evaluations_allowed }
-  Search { parameters, options, state: :ready(parameters.map(parameter => parameter.start)) }
+
+  varies_notches = parameters.any(each => each.notch is not none and not each.is_fixed())
+  Search {
+    parameters,
+    options,
+    state: :ready(parameters.map(parameter => parameter.start)),
+    history: if varies_notches { History() } else { none },
+  }
 }
 
 // Returns the point to evaluate, or none if the search has stopped. Asking again returns the same
@@ -191,6 +201,11 @@ pub fn Search.tell(edit self, score: F64) fails NotAsked {
     descent.tell(latest)
   } else {
     @descent = Descent.around(latest, @parameters)
+  }
+
+  if edit @history is some(history) {
+    history.add(latest)
+    if edit @descent is some(descent) { descent.skip_tried(history, @options.tolerance) }
   }
 
   @state = @advance(best, is_last: @evaluations + 1 == @options.max_evaluations)
@@ -248,14 +263,24 @@ fn Search.advance(edit self, best: Trial, is_last: Bool) -> State {
 
   has_collapsed = @descent?.has_collapsed(@options.tolerance) else true
   if has_collapsed and @reason_not_to_restart(best) is some(reason) { return :stopped(reason) }
-  if is_last { return :stopped(:out_of_evaluations) }
+  if is_last and @history is none { return :stopped(:out_of_evaluations) }
 
   if has_collapsed {
-    @descent = Descent.around(best, @parameters)
+    // Unless the restart needs a new point, it can be played out without another evaluation.
+    var fresh = Descent.around(best, @parameters) else never
+    if @history is some(history) { fresh.skip_tried(history, @options.tolerance) }
+    is_over = fresh.has_collapsed(@options.tolerance)
+    if is_last and not is_over and fresh.proposal() is not none {
+      return :stopped(:out_of_evaluations)
+    }
+
+    @descent = fresh
     @restarts += 1
+    if is_over { return :stopped(:settled) }
   }
 
-  if @descent?.proposal() is some(point) { :ready(point) } else { :stopped(:overflowed) }
+  point = @descent?.proposal() else return :stopped(:overflowed)
+  if is_last { :stopped(:out_of_evaluations) } else { :ready(point) }
 }
 
 fn Search.reason_not_to_restart(self, best: Trial) -> Stop? {

@@ -2,6 +2,7 @@
 // between the caller's points and the simplex's positions, which leave out the fixed parameters.
 
 import ./axis { Axis }
+import ./history { History }
 import ./parameter { Parameter, are_near, is_in_bounds, is_point_in_bounds }
 import ./simplex { Simplex, Vertex, is_within }
 import ./trial { Trial }
@@ -9,7 +10,16 @@ import ./trial { Trial }
 // A parameter that isn't fixed, its place in a point, and the origin's coordinate on its axis.
 type Dimension { index: Size, axis: Axis, home: F64 }
 
-pub type Descent { pub readonly origin: List<F64>, dimensions: List<Dimension>, simplex: Simplex }
+// A distance can be halved about this often on its way from the largest float to 0.
+const most_halvings = 2100
+
+pub type Descent {
+  pub readonly origin: List<F64>,
+  dimensions: List<Dimension>,
+  simplex: Simplex,
+  // The simplex keeps moving among points that were already tried, so it counts as collapsed.
+  is_spent: Bool = false,
+}
   claim @simplex.proposal.size == @dimensions.size
   claim every each in @dimensions { each.index < @origin.size }
 
@@ -68,9 +78,26 @@ pub fn Descent.proposal(self) -> List<F64>? {
 
 pub fn Descent.tell(edit self, trial: Trial) { @simplex.tell(trial.cost()) }
 
+// Moves on with the scores that are already known, until there's a new point to propose or the
+// simplex has collapsed.
+pub fn Descent.skip_tried(edit self, history: History, tolerance: F64) {
+  // A halving takes a reflection, a contraction and a shrink. A simplex that needs more moves than
+  // all of those, without finding a new point, is going round in circles.
+  for _ in 0..most_halvings {
+    for _ in 0..@dimensions.size + 2 {
+      if @has_collapsed(tolerance) { return }
+      point = @proposal() else return
+      cost = history.cost_of(point) else return
+      @simplex.tell(cost)
+    }
+  }
+
+  @is_spent = true
+}
+
 // This doesn't ask the scores to agree as well, since noisy ones never would.
 pub fn Descent.has_collapsed(self, tolerance: F64) -> Bool {
-  @simplex.has_collapsed(@dimensions.map(each => each.axis.nearness(tolerance)))
+  @is_spent or @simplex.has_collapsed(@dimensions.map(each => each.axis.nearness(tolerance)))
 }
 
 pub fn Descent.began_near(self, point: [F64], tolerance: F64) -> Bool {

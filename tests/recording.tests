@@ -3,6 +3,12 @@ import neldermead { Options, Outcome, Parameter, Search, minimise }
 
 pub data Recording { points: List<List<F64>>, outcome: Outcome }
 
+pub fn Recording.has_repeats(self) -> Bool {
+  var different = @points.sorted()
+  different.dedup()
+  different.size < @points.size
+}
+
 // Runs a search by `minimise` and by hand, and expects the two to agree.
 pub fn record(
   parameters: [Parameter],

@@ -66,7 +66,7 @@ test "it reaches exactly the end of a dial in tenths" {
     [Parameter { start, step: 0.1, low: 0.0, high: 0.3, notch: 0.1 }],
     at => slope * at[0],
   )
-  expect run.outcome.best.point == [end]
+  expect run.outcome.best.point == [end] and run.points.size <= 4
 }
 
 fn second_value(parameter: Parameter) -> F64 {

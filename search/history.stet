@@ -1,0 +1,17 @@
+// The points that have been scored, so that a search with notches needn't ask for one twice.
+
+import ./trial { Trial }
+
+pub type History { costs: Map<List<u64>, F64> }
+
+pub fn History.new() -> History { History { costs: Map() } }
+
+pub fn History.add(edit self, trial: Trial) { @costs[key_of(trial.point)] = trial.cost() }
+
+// Returns none if the point hasn't been tried.
+pub fn History.cost_of(self, point: [F64]) -> F64? { @costs.get(key_of(point)) }
+
+// A float can't be a key. The two zeros have different bits, but are the same value to the caller.
+fn key_of(point: [F64]) -> List<u64> {
+  point.map(value => if value == 0.0 { 0 } else { value.bits() })
+}
