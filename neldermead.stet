@@ -47,7 +47,8 @@ NotAsked is Shown {
   fn text(self) -> Text { "a score was reported, but no point had been asked for" }
 }
 
-// Why a search has no more points to try.
+// Why a search has no more points to try. With notches, `:settled` and `:collapsed` also mean that
+// every neighbour of the answer was tried, and none was better.
 pub type Stop =
   // A fresh simplex collapsed back to where it began, so another restart would only repeat it. A
   // search with nothing to vary ends this way too.
@@ -205,7 +206,9 @@ pub fn Search.tell(edit self, score: F64) fails NotAsked {
 
   if edit @history is some(history) {
     history.add(latest)
-    if edit @descent is some(descent) { descent.skip_tried(history, @options.tolerance) }
+    if edit @descent is some(descent) {
+      descent.find_untried(history, best, @parameters, @options.tolerance)
+    }
   }
 
   @state = @advance(best, is_last: @evaluations + 1 == @options.max_evaluations)
@@ -268,7 +271,10 @@ fn Search.advance(edit self, best: Trial, is_last: Bool) -> State {
   if has_collapsed {
     // Unless the restart needs a new point, it can be played out without another evaluation.
     var fresh = Descent.around(best, @parameters) else never
-    if @history is some(history) { fresh.skip_tried(history, @options.tolerance) }
+    if @history is some(history) {
+      fresh.find_untried(history, best, @parameters, @options.tolerance)
+    }
+
     is_over = fresh.has_collapsed(@options.tolerance)
     if is_last and not is_over and fresh.proposal() is not none {
       return :stopped(:out_of_evaluations)

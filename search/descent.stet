@@ -19,6 +19,8 @@ pub type Descent {
   simplex: Simplex,
   // The simplex keeps moving among points that were already tried, so it counts as collapsed.
   is_spent: Bool = false,
+  // A neighbour of the best point, which is being tried while the simplex waits.
+  neighbour: List<F64>? = none,
 }
   claim @simplex.proposal.size == @dimensions.size
   claim every each in @dimensions { each.index < @origin.size }
@@ -64,6 +66,8 @@ pub fn Descent.proposal(self) -> List<F64>? {
     if result is some(point) and @keeps_to(parameters) { is_point_in_bounds(point, parameters) }
   }
 
+  if @neighbour is some(neighbour) { return neighbour }
+
   var point = copy @origin
   for i, dimension in @dimensions {
     // Near a bound, a value can come back from its coordinate a little changed, so a parameter that
@@ -76,11 +80,32 @@ pub fn Descent.proposal(self) -> List<F64>? {
   point
 }
 
-pub fn Descent.tell(edit self, trial: Trial) { @simplex.tell(trial.cost()) }
+pub fn Descent.tell(edit self, trial: Trial) {
+  if @neighbour is none { @simplex.tell(trial.cost()) }
+}
 
-// Moves on with the scores that are already known, until there's a new point to propose or the
-// simplex has collapsed.
-pub fn Descent.skip_tried(edit self, history: History, tolerance: F64) {
+// In a search with notches, this follows each score. It moves on until there's a new point to
+// propose, or the simplex has collapsed and every neighbour of the best point has been tried.
+pub fn Descent.find_untried(
+  edit self,
+  history: History,
+  best: Trial,
+  parameters: [Parameter],
+  tolerance: F64,
+) {
+  proved require best.point.size == parameters.size
+
+  // The neighbour that was just tried has done better, so the search carries on from there.
+  if @neighbour.take() == best.point { self = Descent.around(best, parameters) else never }
+
+  @skip_tried(history, tolerance)
+  if @has_collapsed(tolerance) {
+    @neighbour = history.untried_neighbour(best.point, parameters)
+  }
+}
+
+// Gives the simplex the scores that are already known, for as long as it proposes those points.
+fn Descent.skip_tried(edit self, history: History, tolerance: F64) {
   // A halving takes a reflection, a contraction and a shrink. A simplex that needs more moves than
   // all of those, without finding a new point, is going round in circles.
   for _ in 0..most_halvings {
@@ -97,6 +122,7 @@ pub fn Descent.skip_tried(edit self, history: History, tolerance: F64) {
 
 // This doesn't ask the scores to agree as well, since noisy ones never would.
 pub fn Descent.has_collapsed(self, tolerance: F64) -> Bool {
+  if @neighbour is not none { return false }
   @is_spent or @simplex.has_collapsed(@dimensions.map(each => each.axis.nearness(tolerance)))
 }
 
