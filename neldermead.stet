@@ -95,7 +95,7 @@ pub type Search {
     every i, value in point { identical(value, @parameters[i].start) }
   }
   claim if @best is some(best) { is_point_in_bounds(best.point, @parameters) }
-  claim if @descent is some(descent) { descent.keeps_to(@parameters) }
+  claim if @descent is some(descent) { identical(descent.parameters, @parameters) }
   // It only goes without a simplex if there's nothing to vary.
   claim if @descent is none and @evaluations > 0 {
     @evaluations == 1
@@ -206,9 +206,7 @@ pub fn Search.tell(edit self, score: F64) fails NotAsked {
 
   if edit @history is some(history) {
     history.add(latest)
-    if edit @descent is some(descent) {
-      descent.find_untried(history, best, @parameters, @options.tolerance)
-    }
+    if edit @descent is some(descent) { descent.find_untried(history, best, @options.tolerance) }
   }
 
   @state = @advance(best, is_last: @evaluations + 1 == @options.max_evaluations)
@@ -271,9 +269,7 @@ fn Search.advance(edit self, best: Trial, is_last: Bool) -> State {
   if has_collapsed {
     // Unless the restart needs a new point, it can be played out without another evaluation.
     var fresh = Descent.around(best, @parameters) else never
-    if @history is some(history) {
-      fresh.find_untried(history, best, @parameters, @options.tolerance)
-    }
+    if @history is some(history) { fresh.find_untried(history, best, @options.tolerance) }
 
     is_over = fresh.has_collapsed(@options.tolerance)
     if is_last and not is_over and fresh.proposal() is not none {

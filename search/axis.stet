@@ -45,11 +45,6 @@ pub fn Axis.value_at(self, coordinate: F64) -> F64? {
   if @parameter.dial() is some(dial) { dial.nearest(inside) } else { inside }
 }
 
-// How close two values have to be, to count as the same place.
-pub fn Axis.nearness(self, tolerance: F64) -> F64 {
-  if @parameter.notch is some(notch) { notch / 2.0 } else { tolerance * @scale }
-}
-
 // Returns a coordinate that stands for a value, give or take rounding.
 pub fn Axis.coordinate_of(self, value: F64) -> F64 {
   Parameter { low, high, .. } = @parameter

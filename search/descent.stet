@@ -1,5 +1,10 @@
 // One run of the simplex, from a point that has been evaluated until it collapses. This translates
 // between the caller's points and the simplex's positions, which leave out the fixed parameters.
+//
+// With notches, the simplex still moves freely, so the scores that it sees are a staircase. It can
+// collapse against the edge of a stair while a smooth parameter is far from its best. So where
+// there are both kinds, it only runs until it has chosen the settings, and a second simplex then
+// moves the smooth parameters alone.
 
 import ./axis { Axis }
 import ./history { History }
@@ -7,13 +12,15 @@ import ./parameter { Parameter, are_near, is_in_bounds, is_point_in_bounds }
 import ./simplex { Simplex, Vertex, is_within }
 import ./trial { Trial }
 
-// A parameter that isn't fixed, its place in a point, and the origin's coordinate on its axis.
+// A parameter that the simplex moves, its place in a point, and the origin's coordinate on its
+// axis.
 type Dimension { index: Size, axis: Axis, home: F64 }
 
 // A distance can be halved about this often on its way from the largest float to 0.
 const most_halvings = 2100
 
 pub type Descent {
+  pub readonly parameters: List<Parameter>,
   pub readonly origin: List<F64>,
   dimensions: List<Dimension>,
   simplex: Simplex,
@@ -23,25 +30,29 @@ pub type Descent {
   neighbour: List<F64>? = none,
 }
   claim @simplex.proposal.size == @dimensions.size
-  claim every each in @dimensions { each.index < @origin.size }
+  claim is_point_in_bounds(@origin, @parameters)
+  claim every each in @dimensions {
+    each.index < @parameters.size and identical(each.axis.parameter, @parameters[each.index])
+  }
 
 // Builds a simplex from `origin` and a step along each axis. Returns none if every parameter is
 // fixed, since there's then nothing to search.
-pub fn Descent.around(origin: Trial, parameters: [Parameter]) -> Descent? {
-  proved require origin.point.size == parameters.size
-
-  claim if result is some(descent) and is_point_in_bounds(origin.point, parameters) {
-    descent.keeps_to(parameters)
-  }
+pub fn Descent.around(
+  origin: Trial,
+  parameters: [Parameter],
+  holds_notches: Bool = false,
+) -> Descent? {
+  proved require is_point_in_bounds(origin.point, parameters)
 
   claim match result {
-    some(descent) => identical(descent.origin, origin.point)
-    none => every parameter in parameters { parameter.low == parameter.high }
+    some(descent) =>
+      identical(descent.origin, origin.point) and identical(descent.parameters, parameters)
+    none => holds_notches or every parameter in parameters { parameter.low == parameter.high }
   }
 
   var dimensions = List<Dimension>()
   for index, parameter in parameters {
-    if parameter.is_fixed() { continue }
+    if parameter.is_fixed() or (holds_notches and parameter.notch is not none) { continue }
     axis = Axis(parameter)
     dimensions.push(Dimension { index, axis, home: axis.coordinate_of(origin.point[index]) })
   }
@@ -57,14 +68,12 @@ pub fn Descent.around(origin: Trial, parameters: [Parameter]) -> Descent? {
   })
 
   simplex = Simplex(Vertex { position: first, cost: origin.cost() }, corners)
-  Descent { origin: origin.point, dimensions, simplex }
+  Descent { parameters, origin: origin.point, dimensions, simplex }
 }
 
 // Returns the point to evaluate next, or none if the arithmetic has overflowed.
 pub fn Descent.proposal(self) -> List<F64>? {
-  claim every parameters: List<Parameter> {
-    if result is some(point) and @keeps_to(parameters) { is_point_in_bounds(point, parameters) }
-  }
+  claim if result is some(point) { is_point_in_bounds(point, @parameters) }
 
   if @neighbour is some(neighbour) { return neighbour }
 
@@ -86,22 +95,19 @@ pub fn Descent.tell(edit self, trial: Trial) {
 
 // In a search with notches, this follows each score. It moves on until there's a new point to
 // propose, or the simplex has collapsed and every neighbour of the best point has been tried.
-pub fn Descent.find_untried(
-  edit self,
-  history: History,
-  best: Trial,
-  parameters: [Parameter],
-  tolerance: F64,
-) {
-  proved require best.point.size == parameters.size
+pub fn Descent.find_untried(edit self, history: History, best: Trial, tolerance: F64) {
+  proved require is_point_in_bounds(best.point, @parameters)
 
   // The neighbour that was just tried has done better, so the search carries on from there.
-  if @neighbour.take() == best.point { self = Descent.around(best, parameters) else never }
+  if @neighbour.take() == best.point { self = Descent.around(best, @parameters) else never }
 
   @skip_tried(history, tolerance)
-  if @has_collapsed(tolerance) {
-    @neighbour = history.untried_neighbour(best.point, parameters)
-  }
+  if not @has_collapsed(tolerance) { return }
+  @neighbour = history.untried_neighbour(best.point, @parameters)
+  if @neighbour is not none or not @moves_notches() { return }
+
+  self = Descent.around(best, @parameters, holds_notches: true) else return
+  @skip_tried(history, tolerance)
 }
 
 // Gives the simplex the scores that are already known, for as long as it proposes those points.
@@ -123,30 +129,37 @@ fn Descent.skip_tried(edit self, history: History, tolerance: F64) {
 // This doesn't ask the scores to agree as well, since noisy ones never would.
 pub fn Descent.has_collapsed(self, tolerance: F64) -> Bool {
   if @neighbour is not none { return false }
-  @is_spent or @simplex.has_collapsed(@dimensions.map(each => each.axis.nearness(tolerance)))
+  if @is_spent { return true }
+  if @moves_notches() { return @is_within_notches(0.5) }
+  @simplex.has_collapsed(@dimensions.map(each => tolerance * each.axis.scale))
+}
+
+fn Descent.moves_notches(self) -> Bool {
+  @dimensions.any(each => each.axis.parameter.notch is not none)
+}
+
+// Whether the simplex is this narrow in each notched parameter, however wide it is in the others.
+fn Descent.is_within_notches(self, count: F64) -> Bool {
+  @simplex.has_collapsed(
+    @dimensions.map(each => count * (each.axis.parameter.notch else F64.infinity()))
+  )
 }
 
 pub fn Descent.began_near(self, point: [F64], tolerance: F64) -> Bool {
   proved require point.size == @origin.size
 
-  claim every parameters: List<Parameter> {
-    if @keeps_to(parameters) { result == are_near(@origin, point, parameters, tolerance) }
+  claim result == are_near(@origin, point, @parameters, tolerance)
+
+  for i, parameter in @parameters {
+    if parameter.is_fixed() { continue }
+    is_near = if parameter.notch is none {
+      is_within(@origin[i], point[i], tolerance * Axis(parameter).scale)
+    } else {
+      @origin[i] == point[i]
+    }
+
+    if not is_near { return false }
   }
 
-  @dimensions.all(each => {
-    is_within(@origin[each.index], point[each.index], each.axis.nearness(tolerance))
-  })
-}
-
-// Whether this descent began within these bounds, and has an axis for each parameter that can vary.
-pub spec fn Descent.keeps_to(self, parameters: [Parameter]) -> Bool {
-  is_point_in_bounds(@origin, parameters)
-    and (every each in @dimensions {
-      each.index < parameters.size
-        and identical(each.axis.parameter, parameters[each.index])
-        and not (each.axis.parameter.low == each.axis.parameter.high)
-    })
-    and every index, parameter in parameters {
-      parameter.low == parameter.high or any each in @dimensions { each.index == index }
-    }
+  true
 }

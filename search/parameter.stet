@@ -86,11 +86,15 @@ pub spec fn cut_step(parameter: Parameter) -> F64 {
   min(parameter.step.abs(), parameter.high / 2.0 - parameter.low / 2.0)
 }
 
-// Whether two points are within the tolerance of each other, in every parameter that can vary.
+// Whether two points are within the tolerance of each other, in every parameter that can vary. A
+// notched one has to be at the same setting.
 pub spec fn are_near(a: [F64], b: [F64], parameters: [Parameter], tolerance: F64) -> Bool {
   a.size == parameters.size and b.size == parameters.size and every i, parameter in parameters {
     parameter.low == parameter.high
-      or a[i].is_near(b[i], tolerance * cut_step(parameter))
-      or a[i].nextafter(b[i]) == b[i]
+      or if parameter.notch is none {
+        a[i].is_near(b[i], tolerance * cut_step(parameter)) or a[i].nextafter(b[i]) == b[i]
+      } else {
+        a[i] == b[i]
+      }
   }
 }

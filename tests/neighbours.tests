@@ -1,7 +1,7 @@
 // A search with notches looks one notch each way before it stops, and carries on if that's better.
 import random
 
-import neldermead { Options, Parameter }
+import neldermead { Options, Parameter, Stop }
 import ./recording { record }
 
 const whole = Parameter { start: 0.0, step: 1.0, notch: 1.0 }
@@ -32,6 +32,38 @@ test "it hasn't settled until the last neighbour has been tried" {
 test "it finds a valid score that's one notch from an invalid start" {
   run = record([whole, whole], at => if at == [0.0, -1.0] { 5.0 } else { F64.nan() })
   expect run.outcome.best.score == 5.0 and run.outcome.stop_reason == :settled
+}
+
+// One simplex for all three collapses at the edge of a setting, with x still 10 from its best.
+test "a smooth parameter isn't left behind when the settings have been chosen" {
+  parameters = [
+    Parameter { ..whole, start: 8.0, low: -20.0, high: 20.0 },
+    Parameter { start: 1.0, step: 0.3 },
+    Parameter { ..whole, start: -17.0 },
+  ]
+
+  point = record(
+    parameters,
+    at => {
+      5.497882989047975 * (at[0] + 1.6572786491008173).powi(2)
+        + 0.10207932475698797 * (at[1] + 4.7874350805089385).powi(2)
+        + 5.712484716809017 * (at[2] - 19.1788596050146).powi(2)
+    },
+    Options { max_restarts: each(0, 3) },
+  ).outcome.best.point
+
+  expect point[0] == -2.0 and point[1].is_near(-4.787435, 1e-5) and point[2] == 19.0
+}
+
+test "with both kinds, it hasn't settled until a fresh simplex confirms the smooth parameter" {
+  (max_restarts, reason) = each((0, Stop.collapsed), (1, Stop.settled))
+  outcome = record(
+    [whole, Parameter { start: 0.0, step: 1.0 }],
+    at => { at[0].abs() + (at[1] - 0.4).powi(2) },
+    Options { max_restarts },
+  ).outcome
+
+  expect outcome.stop_reason == reason and outcome.restarts == max_restarts
 }
 
 // No better setting can hide diagonally, since each parameter adds its own term.
