@@ -57,9 +57,12 @@ pub fn Axis.coordinate_of(self, value: F64) -> F64 {
   }
 }
 
-// Returns the value that's a step away. It steps the other way if there isn't room.
-pub fn Axis.step_from(self, value: F64) -> F64 {
-  step = @stride_at(value).copysign(@parameter.step)
+// The size of a step, which is at least one notch.
+pub fn Axis.step_size(self) -> F64 { max(@scale, @parameter.notch else 0.0) }
+
+// Returns the value that's some steps away. It steps the other way if there isn't room.
+pub fn Axis.step_from(self, value: F64, steps: F64 = 1.0) -> F64 {
+  step = @stride_at(value, steps).copysign(@parameter.step)
   if @parameter.dial()?.step_from(value, step) is some(setting) { return setting }
   if @parameter.allows(value + step) { return value + step }
 
@@ -70,7 +73,7 @@ pub fn Axis.step_from(self, value: F64) -> F64 {
 // How long a step from this value is. One that's lost in rounding, here or in the caller's
 // function, would leave the parameter unsearched, and the simplex would seem to confirm where it
 // began.
-fn Axis.stride_at(self, value: F64) -> F64 {
+fn Axis.stride_at(self, value: F64, steps: F64) -> F64 {
   Parameter { start, low, high, .. } = @parameter
 
   // A billionth of the way from the start. Each end is scaled first, so that this can't overflow.
@@ -81,7 +84,7 @@ fn Axis.stride_at(self, value: F64) -> F64 {
 
   // Half of the finite range always fits on one side of the value or the other.
   room = min(high, F64.max_value()) / 2.0 - max(low, F64.min_value()) / 2.0
-  min(max(@scale, max(for_distance, for_rounding)), room)
+  min(max(steps * @step_size(), max(for_distance, for_rounding)), room)
 }
 
 // Mirrors a coordinate back and forth until it's between the two turning points.

@@ -35,12 +35,13 @@ pub type Descent {
     each.index < @parameters.size and identical(each.axis.parameter, @parameters[each.index])
   }
 
-// Builds a simplex from `origin` and a step along each axis. Returns none if every parameter is
-// fixed, since there's then nothing to search.
+// Builds a simplex from `origin` and some steps along each axis. Returns none if every parameter is
+// fixed or held, since there's then nothing to search.
 pub fn Descent.around(
   origin: Trial,
   parameters: [Parameter],
   holds_notches: Bool = false,
+  steps: F64 = 1.0,
 ) -> Descent? {
   proved require is_point_in_bounds(origin.point, parameters)
 
@@ -63,7 +64,7 @@ pub fn Descent.around(
   corners = List.filled_by(dimensions.size, i => {
     Dimension { index, axis, .. } = dimensions[i]
     var corner = copy first
-    corner[i] = axis.coordinate_of(axis.step_from(origin.point[index]))
+    corner[i] = axis.coordinate_of(axis.step_from(origin.point[index], steps))
     corner
   })
 
@@ -99,7 +100,7 @@ pub fn Descent.find_untried(edit self, history: History, best: Trial, tolerance:
   proved require is_point_in_bounds(best.point, @parameters)
 
   // The neighbour that was just tried has done better, so the search carries on from there.
-  if @neighbour.take() == best.point { self = Descent.around(best, @parameters) else never }
+  if @neighbour.take() == best.point { @carry_on_from(best) }
 
   @skip_tried(history, tolerance)
   if not @has_collapsed(tolerance) { return }
@@ -108,6 +109,20 @@ pub fn Descent.find_untried(edit self, history: History, best: Trial, tolerance:
 
   self = Descent.around(best, @parameters, holds_notches: true) else return
   @skip_tried(history, tolerance)
+}
+
+// Starts a new simplex, which is larger the further the last one got. One that's only a few notches
+// wide tends to collapse before it can grow, and a string of those would walk notch by notch.
+fn Descent.carry_on_from(edit self, best: Trial) {
+  proved require is_point_in_bounds(best.point, @parameters)
+
+  var steps = 1.0
+  for i, parameter in @parameters {
+    if parameter.notch is none or parameter.is_fixed() { continue }
+    steps = max(steps, 4.0 * (best.point[i] - @origin[i]).abs() / Axis(parameter).step_size())
+  }
+
+  self = Descent.around(best, @parameters, steps: steps) else never
 }
 
 // Gives the simplex the scores that are already known, for as long as it proposes those points.

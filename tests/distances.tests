@@ -1,0 +1,34 @@
+// A search with notches covers long distances in few trials. Every step here is a single notch.
+import random
+
+import neldermead { Parameter }
+import ./recording { record }
+
+const whole = Parameter { start: 0.0, step: 1.0, notch: 1.0 }
+
+test "one parameter goes a million notches" {
+  run = record([whole], at => (at[0] - 1_000_000.3).powi(2))
+  expect run.outcome.best.point == [1_000_000.0] and run.points.size <= 150
+}
+
+test "two parameters go a thousand notches" {
+  run = record([whole, whole], at => (at[0] - 1000.3).powi(2) + (at[1] + 500.2).powi(2))
+  expect run.outcome.best.point == [1000.0, -500.0] and run.points.size <= 400
+}
+
+// With three or more, the first simplex usually collapses within a notch or two of the start.
+test "several parameters go 100,000 notches, to the bottom of a bowl or a funnel" {
+  size = each(3, 5)
+  power = each(1, 2)
+  var rng = random.new(each(0..6))
+  targets = List.filled_by(size, _ => 2e5 * rng.float() - 1e5)
+  weights = List.filled_by(size, _ => F64.pow(10.0, 2.0 * rng.float() - 1.0))
+  run = record(List.filled(size, whole), point => {
+    var total = 0.0
+    for i, target in targets { total += weights[i] * (point[i] - target).abs().powi(power) }
+    total
+  })
+
+  expect run.outcome.best.point == targets.map(target => target.round())
+  expect run.outcome.stop_reason == :settled and run.points.size <= 400 * size
+}
