@@ -9,7 +9,7 @@
 import ./axis { Axis }
 import ./history { History }
 import ./parameter { Parameter, are_near, is_in_bounds, is_point_in_bounds }
-import ./simplex { Simplex, Vertex, is_within }
+import ./simplex { Position, Simplex, Vertex, is_within }
 import ./trial { Trial }
 
 // A parameter that the simplex moves, its place in a point, and the origin's coordinate on its
@@ -28,8 +28,10 @@ pub type Descent {
   is_spent: Bool = false,
   // A neighbour of the best point, which is being tried while the simplex waits.
   neighbour: List<F64>? = none,
+  // Where the simplex began, or last was while it was more than a few notches wide.
+  last_wide: Position,
 }
-  claim @simplex.proposal.size == @dimensions.size
+  claim @simplex.proposal.size == @dimensions.size and @last_wide.size == @dimensions.size
   claim is_point_in_bounds(@origin, @parameters)
   claim every each in @dimensions {
     each.index < @parameters.size and identical(each.axis.parameter, @parameters[each.index])
@@ -69,7 +71,7 @@ pub fn Descent.around(
   })
 
   simplex = Simplex(Vertex { position: first, cost: origin.cost() }, corners)
-  Descent { parameters, origin: origin.point, dimensions, simplex }
+  Descent { parameters, origin: origin.point, dimensions, simplex, last_wide: first }
 }
 
 // Returns the point to evaluate next, or none if the arithmetic has overflowed.
@@ -102,13 +104,13 @@ pub fn Descent.find_untried(edit self, history: History, best: Trial, tolerance:
   // The neighbour that was just tried has done better, so the search carries on from there.
   if @neighbour.take() == best.point { @carry_on_from(best) }
 
-  @skip_tried(history, tolerance)
+  @skip_tried(history, best, tolerance)
   if not @has_collapsed(tolerance) { return }
   @neighbour = history.untried_neighbour(best.point, @parameters)
   if @neighbour is not none or not @moves_notches() { return }
 
   self = Descent.around(best, @parameters, holds_notches: true) else return
-  @skip_tried(history, tolerance)
+  @skip_tried(history, best, tolerance)
 }
 
 // Starts a new simplex, which is larger the further the last one got. One that's only a few notches
@@ -118,19 +120,24 @@ fn Descent.carry_on_from(edit self, best: Trial) {
 
   var steps = 1.0
   for i, parameter in @parameters {
-    if parameter.notch is none or parameter.is_fixed() { continue }
-    steps = max(steps, 4.0 * (best.point[i] - @origin[i]).abs() / Axis(parameter).step_size())
+    moved = (best.point[i] - @origin[i]).abs()
+    if moved > 0.0 {
+      steps = max(steps, 4.0 * moved / Axis(parameter).step_size())
+    }
   }
 
   self = Descent.around(best, @parameters, steps: steps) else never
 }
 
 // Gives the simplex the scores that are already known, for as long as it proposes those points.
-fn Descent.skip_tried(edit self, history: History, tolerance: F64) {
+fn Descent.skip_tried(edit self, history: History, best: Trial, tolerance: F64) {
+  proved require is_point_in_bounds(best.point, @parameters)
+
   // A halving takes a reflection, a contraction and a shrink. A simplex that needs more moves than
   // all of those, without finding a new point, is going round in circles.
   for _ in 0..most_halvings {
     for _ in 0..@dimensions.size + 2 {
+      @enlarge_if_crawling(best)
       if @has_collapsed(tolerance) { return }
       point = @proposal() else return
       cost = history.cost_of(point) else return
@@ -141,11 +148,29 @@ fn Descent.skip_tried(edit self, history: History, tolerance: F64) {
   @is_spent = true
 }
 
+// In a narrow valley, rounding can spoil every expansion of a small simplex, which then travels a
+// notch or a step at a time without ever collapsing. The limits here were found by experiment.
+fn Descent.enlarge_if_crawling(edit self, best: Trial) {
+  proved require is_point_in_bounds(best.point, @parameters)
+
+  if not @moves_notches() { return }
+  position = @simplex.best_position() else return
+  if not @simplex.has_collapsed(@notches(8.0)) {
+    @last_wide = position
+    return
+  }
+
+  for i, dimension in @dimensions {
+    distance = 16.0 * (dimension.axis.parameter.notch else dimension.axis.scale)
+    if not is_within(position[i], @last_wide[i], distance) { return @carry_on_from(best) }
+  }
+}
+
 // This doesn't ask the scores to agree as well, since noisy ones never would.
 pub fn Descent.has_collapsed(self, tolerance: F64) -> Bool {
   if @neighbour is not none { return false }
   if @is_spent { return true }
-  if @moves_notches() { return @is_within_notches(0.5) }
+  if @moves_notches() { return @simplex.has_collapsed(@notches(0.5)) }
   @simplex.has_collapsed(@dimensions.map(each => tolerance * each.axis.scale))
 }
 
@@ -153,11 +178,9 @@ fn Descent.moves_notches(self) -> Bool {
   @dimensions.any(each => each.axis.parameter.notch is not none)
 }
 
-// Whether the simplex is this narrow in each notched parameter, however wide it is in the others.
-fn Descent.is_within_notches(self, count: F64) -> Bool {
-  @simplex.has_collapsed(
-    @dimensions.map(each => count * (each.axis.parameter.notch else F64.infinity()))
-  )
+// A distance of so many notches in each dimension. It puts no limit on a smooth parameter.
+fn Descent.notches(self, count: F64) -> List<F64> {
+  @dimensions.map(each => count * (each.axis.parameter.notch else F64.infinity()))
 }
 
 pub fn Descent.began_near(self, point: [F64], tolerance: F64) -> Bool {

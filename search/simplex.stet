@@ -60,6 +60,13 @@ pub fn Simplex.tell(edit self, cost: F64) {
   }
 }
 
+// Returns the best vertex's position, or none while a move is under way.
+pub fn Simplex.best_position(self) -> Position? {
+  claim if result is some(position) { position.size == @proposal.size }
+
+  if @move is :reflect { @vertices[0].position } else { none }
+}
+
 // Whether no move is under way, and in each dimension, every vertex is within that dimension's
 // distance of the best one.
 pub fn Simplex.has_collapsed(self, distances: [F64]) -> Bool {

@@ -32,3 +32,25 @@ test "several parameters go 100,000 notches, to the bottom of a bowl or a funnel
   expect run.outcome.best.point == targets.map(target => target.round())
   expect run.outcome.stop_reason == :settled and run.points.size <= 400 * size
 }
+
+// Off the diagonal, the score is so much worse that a small simplex can't expand.
+test "it doesn't crawl along a diagonal valley" {
+  run = record(
+    [whole, whole],
+    at => 50.0 * (at[0] - at[1]).powi(2) + at.sum(x => (x - 1e5).powi(2)) / 5.0,
+  )
+  expect run.outcome.best.point.all(value => value.is_near(1e5, 200.0)) and run.points.size <= 400
+}
+
+test "it doesn't crawl along a crease, whichever kind of parameter runs along it" {
+  second = Parameter { ..whole, notch: each(none, 1.0) }
+  var rng = random.new(each(0..50))
+  targets = List.filled_by(2, _ => 1e5 * (2.0 * rng.float() - 1.0))
+  weights = List.filled_by(2, _ => F64.pow(10.0, 2.0 * rng.float() - 1.0))
+  run = record([whole, second], at => {
+    weights[0] * (at[0] - targets[0]).abs() + weights[1] * (at[1] - targets[1]).abs()
+  })
+
+  expect run.outcome.best.point[0] == targets[0].round()
+  expect run.outcome.best.point[1].is_near(targets[1], 0.5) and run.points.size <= 800
+}
