@@ -1,0 +1,136 @@
+// The rules in NOTES.md for searches with notches, under scores that follow no function.
+import random
+
+import neldermead { Options, Parameter, Search, Stop, Trial }
+import ./recording { Recording }
+
+// The ticket's rule, for a whole k.
+fn setting(parameter: Parameter, notch: F64, k: F64) -> F64? {
+  if k == 0.0 { return parameter.start }
+  sum = parameter.start + k * notch
+  for bound in [parameter.low, parameter.high] {
+    if (sum - bound).abs() <= notch / 1e6 { return bound }
+  }
+
+  if sum.is_finite() and parameter.low <= sum <= parameter.high { sum } else { none }
+}
+
+// Returns none if the value is so far from the start that rounding could put the count out.
+fn count_to(value: F64, parameter: Parameter, notch: F64) -> F64? {
+  if max(value.abs(), parameter.start.abs()) > min(1e12 * notch, 1e307) { return none }
+  ((value - parameter.start) / notch).round()
+}
+
+fn varies_notches(parameters: [Parameter]) -> Bool {
+  parameters.any(each => {
+    each.low < each.high
+      and each.notch is some(notch)
+      and [-1.0, 1.0].any(k => setting(each, notch, k) is not none)
+  })
+}
+
+// Runs a search, and checks each point and each answer along the way.
+fn checked_run(parameters: [Parameter], options: Options, seed: Int) -> Recording {
+  var search = Search(parameters, options), rng = random.new(seed), trials = List<Trial>()
+  drift = rng.below(2)
+  invalid_tenths = [0, 3, 9][rng.below(3)]
+  while search.ask() is some(point) {
+    for i, parameter in parameters {
+      expect point[i].is_finite() and parameter.low <= point[i] <= parameter.high
+      if parameter.notch is some(notch) and count_to(point[i], parameter, notch) is some(k) {
+        expect point[i] == setting(parameter, notch, k)
+      }
+    }
+
+    is_valid = rng.below(10) >= invalid_tenths
+    score = F64(rng.below(20) - drift * trials.size)
+    search.tell(if is_valid { score } else { F64.nan() })
+    trials.push(Trial { point, score: if is_valid { score } else { none } })
+
+    lowest = trials.filter_map(trial => trial.score).min()
+    expect search.best == trials.first_where(trial => trial.score == lowest)
+  }
+
+  expect search.evaluations == trials.size and trials.size <= options.max_evaluations
+  expect search.restarts <= options.max_restarts
+  Recording { points: trials.map(trial => trial.point), outcome: search.run(_ => panic("stopped")) }
+}
+
+fn expect_rules(parameters: [Parameter], options: Options, seed: Int) -> Stop {
+  run = checked_run(parameters, options, seed)
+  reason = run.outcome.stop_reason
+  if not varies_notches(parameters) { return reason }
+  expect not run.has_repeats()
+
+  // One more evaluation is used exactly when the search said that it was out of them.
+  longer =
+    checked_run(parameters, Options { ..options, max_evaluations: run.points.size + 1 }, seed)
+  expect (longer.points.size > run.points.size) == (reason == :out_of_evaluations)
+  if reason is not :settled | :collapsed { return reason }
+
+  best = run.outcome.best.point
+  for i, parameter in parameters {
+    notch = parameter.notch else continue
+    k = count_to(best[i], parameter, notch) else continue
+    for value in [k - 1.0, k + 1.0].filter_map(other => setting(parameter, notch, other)) {
+      expect run.points.has(best[..i] + [value] + best[i + 1..])
+    }
+  }
+
+  reason
+}
+
+fn any_options(edit rng: random.Rng) -> Options {
+  Options {
+    tolerance: [0.0, 0.01, 0.9][rng.below(3)],
+    max_evaluations: 1 + rng.below([15, 120][rng.below(2)]),
+    max_restarts: [0, 1, 1_000_000_000][rng.below(3)],
+  }
+}
+
+test "the rules hold for ordinary dials" (seed: u16) {
+  var rng = random.new(seed)
+  parameters = List.filled_by(1 + rng.below(4), _ => {
+    notch = [0.1, 1.0, 25.0, rng.float() + 0.01][rng.below(4)]
+    start = notch * [0.0, 3.0, 100.0 * rng.float()][rng.below(3)]
+    reaches = [0.0, 0.5, 0.9999995, 1.0, 3.0000005, 9.0 * rng.float(), F64.infinity()]
+    Parameter {
+      start,
+      step: notch * [0.01, 1.0, 2.5, 40.0][rng.below(4)] * [1.0, -1.0][rng.below(2)],
+      low: start - notch * reaches[rng.below(7)],
+      high: start + notch * reaches[rng.below(7)],
+      notch: if rng.below(4) == 0 { none } else { notch },
+    }
+  })
+
+  expect expect_rules(parameters, any_options(edit rng), rng.below(1_000_000)) != :overflowed
+}
+
+const sizes = [0.0, 5e-324, 1e-300, 0.1, 1.0, 1.0000000000000002, 3.0, 1e16, 1e308, F64.max_value()]
+
+fn any_number(edit rng: random.Rng) -> F64 { sizes[rng.below(10)] * [1.0, -1.0][rng.below(2)] }
+
+test "the rules hold for extreme dials" (seed: u16) {
+  var rng = random.new(seed)
+  parameters = List.filled_by(1 + rng.below(3), _ => {
+    ordered = List.filled_by(3, _ => any_number(edit rng)).sorted()
+    least = max(ordered[1].abs() * F64.epsilon(), 5e-324)
+    step = any_number(edit rng)
+    Parameter {
+      start: ordered[1],
+      step: max(step.abs(), least).copysign(step),
+      low: [ordered[0], -F64.infinity()][rng.below(2)],
+      high: [ordered[2], F64.infinity()][rng.below(2)],
+      notch: if rng.below(4) == 0 { none } else { max(sizes[rng.below(10)], least) },
+    }
+  })
+
+  reason = expect_rules(parameters, any_options(edit rng), rng.below(1_000_000))
+
+  // Only numbers near the largest float have an excuse for overflowing this soon.
+  if parameters.all(
+    each => [each.start, each.step, each.notch else 0.0].all(x => x.abs() < 1e300)
+  ) {
+    expect reason != :overflowed
+  }
+}
