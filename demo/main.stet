@@ -41,11 +41,12 @@ fn run_motor(proportional: F64, integral: F64) -> F64 {
   total
 }
 
-fn tune_motor() {
-  gain = Parameter { start: 1.0, step: 1.0, low: 0.0, high: 10.0 }
+// The controller's gains go in halves.
+const gain = Parameter { start: 1.0, step: 1.0, low: 0.0, high: 10.0, notch: 0.5 }
 
-  // Physical trials are slow, so settle for a twentieth of a step, and try at most 40.
-  var search = Search([gain, gain], Options { tolerance: 0.05, max_evaluations: 40 })
+fn tune_motor() {
+  // Physical trials are slow, so try at most 40.
+  var search = Search([gain, gain], Options { max_evaluations: 40 })
   while search.ask() is some(gains) { search.tell(run_motor(gains[0], gains[1])) }
 
   if search.best is some(best) and best.score is some(error) {

@@ -7,6 +7,26 @@ test "it fits the reaction and tunes the motor" {
   expect code == 0
   expect stdout.out.utf8_lossy().lines() == [
     "Reaction: 2.50 mmol/L at 0.30 per minute",
-    "Motor: P = 5.3, I = 3.5, error 0.35, after 40 trials",
+    "Motor: P = 5.0, I = 3.5, error 0.35, after 25 trials",
   ]
+}
+
+test "the motor settles at gains that can be set, having tried each of their neighbours" {
+  var points = List<List<F64>>()
+  outcome = minimise([gain, gain], gains => {
+    points.push(gains)
+    run_motor(gains[0], gains[1])
+  })
+
+  expect outcome.stop_reason == :settled and outcome.best.point == [5.0, 3.5]
+  expect outcome.best.score?.to_fixed(4) == "0.3466" and points.size <= 40
+  for (p, i) in [(4.5, 3.5), (5.5, 3.5), (5.0, 3.0), (5.0, 4.0)] { expect points.has([p, i]) }
+
+  var search = Search([gain, gain])
+  for gains in points {
+    expect search.ask() == gains
+    search.tell(run_motor(gains[0], gains[1]))
+  }
+
+  expect search.stop_reason() == :settled
 }
