@@ -9,8 +9,10 @@ must not panic
 
 import ./search/descent { Descent }
 import ./search/history { History }
-import ./search/parameter { are_near, is_point_in_bounds, is_sound }
-import ./search/trial { Report, is_best_of, is_earliest_of }
+import ./search/parameter {
+  are_near, are_sound, is_held, is_neighbour, is_point_allowed, is_sound, varies_notches,
+}
+import ./search/trial { Report, is_best_of, is_earliest_of, was_tried }
 
 pub type Parameter = parameter.Parameter
 pub type Fault = parameter.Fault
@@ -83,26 +85,31 @@ pub type Search {
 }
   claim if @best is some(best) { is_best_of(best, @reports) } else { @reports.size == 0 }
   claim if @best is some(best) { is_earliest_of(best, @reports) }
-  claim @evaluations == @reports.size
+  claim @evaluations == @reports.size and are_sound(@parameters)
   claim @evaluations <= @options.max_evaluations and 0 <= @restarts <= @options.max_restarts
   claim if @state is :stopped(_) {
     @best is not none
   } else {
     @evaluations < @options.max_evaluations
   }
-  claim if @state is :ready(point) | :asked(point) { is_point_in_bounds(point, @parameters) }
+  claim if @state is :ready(point) | :asked(point) { is_point_allowed(point, @parameters) }
   claim if @evaluations == 0 and @state is :ready(point) | :asked(point) {
     every i, value in point { identical(value, @parameters[i].start) }
   }
-  claim if @best is some(best) { is_point_in_bounds(best.point, @parameters) }
+  claim if @best is some(best) { is_point_allowed(best.point, @parameters) }
   claim if @descent is some(descent) { identical(descent.parameters, @parameters) }
   // It only goes without a simplex if there's nothing to vary.
   claim if @descent is none and @evaluations > 0 {
     @evaluations == 1
       and @state is :stopped(_)
-      and every parameter in @parameters { parameter.low == parameter.high }
+      and every parameter in @parameters { is_held(parameter) }
   }
   claim if @state is :stopped(reason) and @best is some(best) { @is_true_reason(reason, best) }
+  claim (@history is not none) == varies_notches(@parameters)
+  // This isn't true partway through `tell`, where the history is ahead of the reports.
+  claim every pub method {
+    if (old self).keeps_notch_rules() { @keeps_notch_rules() }
+  }
 
 // Runs a whole search, and calls `score_of` once for each point. If that can fail, and you'd still
 // want the best point so far, use `Search.run`.
@@ -111,7 +118,7 @@ pub fn minimise<E>(
   score_of: fn([F64]) -> F64 fails E,
   options: Options = Options {},
 ) -> Outcome fails SetupError | E {
-  claim if succeeds { is_point_in_bounds(result.best.point, parameters) }
+  claim if succeeds { is_point_allowed(result.best.point, parameters) }
   claim if succeeds { 1 <= result.evaluations <= options.max_evaluations }
 
   var search = Search(parameters, options)
@@ -134,6 +141,7 @@ pub fn Search.new(parameters: [Parameter], options: Options = Options {}) -> Sea
   }
 
   claim if succeeds { result.evaluations == 0 and result.stop_reason() is none }
+  claim if succeeds { result.keeps_notch_rules() }
 
   for index, parameter in parameters {
     if parameter.fault() is some(fault) { fail :bad_parameter(index, fault) }
@@ -143,19 +151,19 @@ pub fn Search.new(parameters: [Parameter], options: Options = Options {}) -> Sea
   if not (0.0 <= options.tolerance < 1.0) { fail :bad_tolerance }
   if options.max_evaluations < 1 { fail :no_evaluations_allowed }
 
-  varies_notches = parameters.any(each => each.notch is not none and not each.is_fixed())
+  needs_history = parameters.any(each => each.notch is not none and not each.is_fixed())
   Search {
     parameters,
     options,
     state: :ready(parameters.map(parameter => parameter.start)),
-    history: if varies_notches { History() } else { none },
+    history: if needs_history { History() } else { none },
   }
 }
 
 // Returns the point to evaluate, or none if the search has stopped. Asking again returns the same
 // point until it has a score.
 pub fn Search.ask(edit self) -> List<F64>? {
-  claim if result is some(point) { is_point_in_bounds(point, @parameters) }
+  claim if result is some(point) { is_point_allowed(point, @parameters) }
   claim (result is none) == ((old self).stop_reason() is not none)
   claim if result is some(point) { @state is :asked(asked) and identical(asked, point) }
   claim identical(self, Search { ..old self, state: @state })
@@ -179,10 +187,12 @@ pub fn Search.tell(edit self, score: F64) fails NotAsked {
   claim @state is not :asked(_)
   claim identical(@parameters, old @parameters) and identical(@options, old @options)
 
-  // Each simplex begins at the best point so far.
+  // Each simplex begins at the best point so far. Only with notches does one begin without a
+  // restart.
   claim if succeeds and @descent is some(descent) and @best is some(best) {
     if old @descent is some(before) and @restarts == old @restarts {
       identical(descent.origin, before.origin)
+        or (varies_notches(@parameters) and identical(descent.origin, best.point))
     } else {
       identical(descent.origin, best.point)
     }
@@ -254,10 +264,13 @@ fn Search.outcome(self) -> Outcome {
 
 // Decides what follows an evaluation, and restarts if it's time to.
 fn Search.advance(edit self, best: Trial, is_last: Bool) -> State {
-  proved require @state is :asked(_) and is_point_in_bounds(best.point, @parameters)
+  proved require @state is :asked(_) and is_point_allowed(best.point, @parameters)
 
+  // On the last evaluation, only a search with notches can restart, if that needs no new point.
+  spec can_restart =
+    not is_last or (varies_notches(old @parameters) and result is not :stopped(:out_of_evaluations))
   claim @restarts
-    == old @restarts + if (old self).wants_restart(best) and not is_last { 1 } else { 0 }
+    == old @restarts + if (old self).wants_restart(best) and can_restart { 1 } else { 0 }
 
   // It never carries on with a simplex that has collapsed.
   claim if result is :ready(_) and (old self).is_collapsed() { @restarts > old @restarts }
@@ -302,7 +315,7 @@ spec fn Search.is_true_reason(self, reason: Stop, best: Trial) -> Bool {
     :collapsed => @is_unconfirmed(best) and @restarts == @options.max_restarts
     :out_of_evaluations =>
       @evaluations == @options.max_evaluations and (not @is_collapsed() or @wants_restart(best))
-    :overflowed => @evaluations < @options.max_evaluations
+    :overflowed => (@evaluations < @options.max_evaluations or varies_notches(@parameters))
       and @descent is some(descent)
       and descent.proposal() is none
   }
@@ -324,4 +337,27 @@ spec fn Search.is_collapsed(self) -> Bool {
 spec fn Search.is_where_it_began(self, best: Trial) -> Bool {
   descent = @descent else return true
   are_near(descent.origin, best.point, @parameters, @options.tolerance)
+}
+
+spec fn Search.keeps_notch_rules(self) -> Bool {
+  history = @history else return true
+  (every point: List<F64> { history.has(point) == was_tried(point, @reports) })
+    and @never_repeats()
+    and @has_looked_around()
+}
+
+// No point has been scored twice, and the one that's waiting hasn't been scored.
+spec fn Search.never_repeats(self) -> Bool {
+  (every i, report in @reports {
+    every j in 0..i { @reports[j].point != report.point }
+  }) and if @state is :ready(point) | :asked(point) { not was_tried(point, @reports) }
+}
+
+// None of the neighbours was better, since the answer is the best of all the reports.
+spec fn Search.has_looked_around(self) -> Bool {
+  if @state is :stopped(:settled | :collapsed) and @best is some(best) {
+    every point: List<F64> {
+      if is_neighbour(point, best.point, @parameters) { was_tried(point, @reports) }
+    }
+  }
 }

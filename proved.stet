@@ -1,6 +1,6 @@
 // Rules about whole searches. This file is only here for its proofs, and users can't import it.
 import ./neldermead { Options, Outcome, Parameter, Search, minimise }
-import ./search/parameter { is_point_in_bounds }
+import ./search/parameter { is_point_allowed }
 
 // The scores come from a list, so that these rules hold for any function, even one whose answers
 // change from call to call. Both versions note each point that they're asked to evaluate.
@@ -23,7 +23,7 @@ pub fn by_hand(
 ) -> Outcome {
   claim terminates
   claim if (old asked).is_empty() {
-    every point in asked { is_point_in_bounds(point, parameters) }
+    every point in asked { is_point_allowed(point, parameters) }
   }
 
   // A setup that's refused has had nothing tried.

@@ -8,7 +8,7 @@
 
 import ./axis { Axis }
 import ./history { History }
-import ./parameter { Parameter, are_near, is_in_bounds, is_point_in_bounds }
+import ./parameter { Parameter, are_near, are_sound, is_held, is_point_allowed }
 import ./simplex { Position, Simplex, Vertex, is_within }
 import ./trial { Trial }
 
@@ -32,7 +32,9 @@ pub type Descent {
   last_wide: Position,
 }
   claim @simplex.proposal.size == @dimensions.size and @last_wide.size == @dimensions.size
-  claim is_point_in_bounds(@origin, @parameters)
+  claim are_sound(@parameters) and is_point_allowed(@origin, @parameters)
+  claim any parameter in @parameters { not is_held(parameter) }
+  claim if @neighbour is some(point) { is_point_allowed(point, @parameters) }
   claim every each in @dimensions {
     each.index < @parameters.size and identical(each.axis.parameter, @parameters[each.index])
   }
@@ -45,12 +47,13 @@ pub fn Descent.around(
   holds_notches: Bool = false,
   steps: F64 = 1.0,
 ) -> Descent? {
-  proved require is_point_in_bounds(origin.point, parameters)
+  proved require are_sound(parameters) and is_point_allowed(origin.point, parameters)
 
+  claim if result is some(descent) { descent.neighbour is none }
   claim match result {
     some(descent) =>
       identical(descent.origin, origin.point) and identical(descent.parameters, parameters)
-    none => holds_notches or every parameter in parameters { parameter.low == parameter.high }
+    none => holds_notches or every parameter in parameters { is_held(parameter) }
   }
 
   var dimensions = List<Dimension>()
@@ -76,7 +79,8 @@ pub fn Descent.around(
 
 // Returns the point to evaluate next, or none if the arithmetic has overflowed.
 pub fn Descent.proposal(self) -> List<F64>? {
-  claim if result is some(point) { is_point_in_bounds(point, @parameters) }
+  claim if result is some(point) { is_point_allowed(point, @parameters) }
+  claim if @neighbour is not none { identical(result, @neighbour) }
 
   if @neighbour is some(neighbour) { return neighbour }
 
@@ -99,7 +103,15 @@ pub fn Descent.tell(edit self, trial: Trial) {
 // In a search with notches, this follows each score. It moves on until there's a new point to
 // propose, or the simplex has collapsed and every neighbour of the best point has been tried.
 pub fn Descent.find_untried(edit self, history: History, best: Trial, tolerance: F64) {
-  proved require is_point_in_bounds(best.point, @parameters)
+  proved require is_point_allowed(best.point, @parameters)
+
+  claim identical(@parameters, old @parameters)
+  claim identical(@origin, old @origin) or identical(@origin, best.point)
+  claim if @has_collapsed(tolerance) {
+    history.has_neighbours_of(best.point, @parameters)
+  } else if @proposal() is some(point) {
+    not history.has(point)
+  }
 
   // The neighbour that was just tried has done better, so the search carries on from there.
   if @neighbour.take() == best.point { @carry_on_from(best) }
@@ -116,7 +128,10 @@ pub fn Descent.find_untried(edit self, history: History, best: Trial, tolerance:
 // Starts a new simplex, which is larger the further the last one got. One that's only a few notches
 // wide tends to collapse before it can grow, and a string of those would walk notch by notch.
 fn Descent.carry_on_from(edit self, best: Trial) {
-  proved require is_point_in_bounds(best.point, @parameters)
+  proved require is_point_allowed(best.point, @parameters)
+
+  claim identical(@parameters, old @parameters) and identical(@origin, best.point)
+  claim @neighbour is none
 
   var steps = 1.0
   for i, parameter in @parameters {
@@ -131,7 +146,11 @@ fn Descent.carry_on_from(edit self, best: Trial) {
 
 // Gives the simplex the scores that are already known, for as long as it proposes those points.
 fn Descent.skip_tried(edit self, history: History, best: Trial, tolerance: F64) {
-  proved require is_point_in_bounds(best.point, @parameters)
+  proved require is_point_allowed(best.point, @parameters) and @neighbour is none
+
+  claim identical(@parameters, old @parameters) and @neighbour is none
+  claim identical(@origin, old @origin) or identical(@origin, best.point)
+  claim if not @has_collapsed(tolerance) and @proposal() is some(point) { not history.has(point) }
 
   // A halving takes a reflection, a contraction and a shrink. A simplex that needs more moves than
   // all of those, without finding a new point, is going round in circles.
@@ -151,7 +170,11 @@ fn Descent.skip_tried(edit self, history: History, best: Trial, tolerance: F64) 
 // In a narrow valley, rounding can spoil every expansion of a small simplex, which then travels a
 // notch or a step at a time without ever collapsing. The limits here were found by experiment.
 fn Descent.enlarge_if_crawling(edit self, best: Trial) {
-  proved require is_point_in_bounds(best.point, @parameters)
+  proved require is_point_allowed(best.point, @parameters)
+
+  claim identical(@parameters, old @parameters)
+    and (old @neighbour is not none or @neighbour is none)
+  claim identical(@origin, old @origin) or identical(@origin, best.point)
 
   if not @moves_notches() { return }
   position = @simplex.best_position() else return
@@ -189,7 +212,7 @@ pub fn Descent.began_near(self, point: [F64], tolerance: F64) -> Bool {
   claim result == are_near(@origin, point, @parameters, tolerance)
 
   for i, parameter in @parameters {
-    if parameter.is_fixed() { continue }
+    if parameter.low == parameter.high { continue }
     is_near = if parameter.notch is none {
       is_within(@origin[i], point[i], tolerance * Axis(parameter).scale)
     } else {

@@ -7,6 +7,8 @@ pub data Dial { start: F64, notch: F64, low: F64, high: F64 }
 
 // Returns the setting that's `count` notches from the start, or none if that's out of bounds.
 pub fn Dial.setting(self, count: F64) -> F64? {
+  claim identical(result, @setting_by_rule(count))
+
   if count == 0.0 { return @start }
 
   // The product can overflow where the sum wouldn't.
@@ -18,11 +20,15 @@ pub fn Dial.has_one_setting(self) -> Bool { @setting(-1.0) is none and @setting(
 
 // Returns the setting that's nearest to a value within the bounds, or the lower of two that tie.
 pub fn Dial.nearest(self, value: F64) -> F64? {
+  claim if result is some(setting) { @has(setting) }
+
   @settings_around(value).min_by(setting => (setting - value).abs())
 }
 
 // Returns the next setting below this one and the next above it, where there are any.
 pub fn Dial.beside(self, setting: F64) -> List<F64> {
+  claim every other in result { @has(other) }
+
   around = @settings_around(setting)
   var found = List<F64>()
   if around.last_where(other => other < setting) is some(below) { found.push(below) }
@@ -42,21 +48,29 @@ pub fn Dial.step_from(self, setting: F64, step: F64) -> F64? {
 // Returns none for a sum that's out of bounds. One that only rounding could have parted from a
 // bound becomes that bound.
 fn Dial.fit(self, sum: F64) -> F64? {
-  if not sum.is_finite() { return none }
-  if sum.is_near(@low, @notch / 1e6) { return @low }
-  if sum.is_near(@high, @notch / 1e6) { return @high }
-  if @low <= sum <= @high { sum } else { none }
+  slack = @notch / 1e6
+  value = if sum.is_near(@low, slack) {
+    @low
+  } else if sum.is_near(@high, slack) {
+    @high
+  } else {
+    sum
+  }
+
+  if value.is_finite() and @low <= value <= @high { value } else { none }
 }
 
 // Returns a few settings on each side of a value, lowest first, and perhaps with repeats.
 fn Dial.settings_around(self, value: F64) -> List<F64> {
+  claim every setting in result { @has(setting) }
+
   middle = @count_to(value).round()
 
   // With too many notches to count, they're so much finer than floats that every float is a
   // setting.
   if not middle.is_finite() {
     floats = [value.nextafter(-F64.infinity()), value, value.nextafter(F64.infinity())]
-    return floats.filter(float => @fit(float) is not none and not @count_to(float).is_finite())
+    return floats.filter(float => @is_uncounted_setting(float))
   }
 
   // Far from the start, whole floats are more than 1 apart, and up to six counts in a row can round
@@ -64,12 +78,44 @@ fn Dial.settings_around(self, value: F64) -> List<F64> {
   gap = max(1.0, middle.abs() * F64.epsilon() / 2.0)
   var settings = List<F64>()
   for i in -8..=8 {
-    if @setting((middle + F64(i) * gap).round()) is some(setting) { settings.push(setting) }
+    invariant every setting in settings { @has(setting) }
+
+    count = (middle + F64(i) * gap).round()
+    if not count.is_finite() { continue }
+    if @setting(count) is some(setting) { settings.push(setting) }
   }
 
   settings
 }
 
+fn Dial.is_uncounted_setting(self, value: F64) -> Bool {
+  value.is_finite() and @low <= value <= @high and not @count_to(value).is_finite()
+}
+
 // Roughly how many notches a value is from the start. Each is halved first, since their difference
 // could overflow.
 fn Dial.count_to(self, value: F64) -> F64 { (value / 2.0 - @start / 2.0) / @notch * 2.0 }
+
+// The claims are written in these terms, which are kept apart from the code that they check.
+
+// Whether a value is one of the settings. More than 1e308 notches from the start, every float is.
+pub spec fn Dial.has(self, value: F64) -> Bool {
+  opaque
+
+  (any k: F64 {
+    k == k.floor() and @setting_by_rule(k) is some(setting) and identical(setting, value)
+  })
+    or (value.is_finite()
+      and @low <= value <= @high
+      and not ((value / 2.0 - @start / 2.0) / @notch * 2.0).is_finite())
+}
+
+pub spec fn Dial.setting_by_rule(self, k: F64) -> F64? {
+  opaque
+
+  if k == 0.0 { return @start }
+  sum = if (k * @notch).is_finite() { @start + k * @notch } else { k.mul_add(@notch, @start) }
+  bound = if sum.is_near(@low, @notch / 1e6) { @low } else { @high }
+  value = if sum.is_near(bound, @notch / 1e6) { bound } else { sum }
+  if value.is_finite() and @low <= value <= @high { value } else { none }
+}

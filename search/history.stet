@@ -1,27 +1,66 @@
 // The points that have been scored, so that a search with notches needn't ask for one twice.
 
-import ./parameter { Parameter }
+import ./parameter { Parameter, are_sound, is_neighbour, is_neighbour_in, is_point_allowed }
 import ./trial { Trial }
 
 pub type History { costs: Map<List<u64>, F64> }
 
-pub fn History.new() -> History { History { costs: Map() } }
+pub fn History.new() -> History {
+  claim every point: List<F64> { not result.has(point) }
 
-pub fn History.add(edit self, trial: Trial) { @costs[key_of(trial.point)] = trial.cost() }
+  History { costs: Map() }
+}
+
+pub fn History.add(edit self, trial: Trial) {
+  proved require every value in trial.point { value.is_finite() }
+
+  claim every point: List<F64> {
+    @has(point) == ((old self).has(point) or point == trial.point)
+  }
+
+  @costs[key_of(trial.point)] = trial.cost()
+}
 
 // Returns none if the point hasn't been tried.
-pub fn History.cost_of(self, point: [F64]) -> F64? { @costs.get(key_of(point)) }
+pub fn History.cost_of(self, point: [F64]) -> F64? {
+  claim (result is not none) == @has(point)
+
+  @costs.get(key_of(point))
+}
 
 // Returns a point that's one notch from this one and hasn't been tried, if there is one.
 pub fn History.untried_neighbour(self, point: [F64], parameters: [Parameter]) -> List<F64>? {
-  proved require point.size == parameters.size
+  proved require are_sound(parameters) and is_point_allowed(point, parameters)
+
+  claim match result {
+    some(neighbour) => is_point_allowed(neighbour, parameters) and not @has(neighbour)
+    none => @has_neighbours_of(point, parameters)
+  }
 
   for index, parameter in parameters {
+    invariant every other: List<F64> {
+      every i in 0..index {
+        if is_neighbour_in(i, other, point, parameters) { @has(other) }
+      }
+    }
+
     dial = parameter.dial() else continue
-    for setting in dial.beside(point[index]) {
+    settings = dial.beside(point[index])
+    for done, setting in settings {
+      invariant every other: List<F64> {
+        if is_neighbour_in(index, other, point, parameters) and settings[..done].has(other[index]) {
+          @has(other)
+        }
+      }
+
       var neighbour = copy point
       neighbour[index] = setting
       if @cost_of(neighbour) is none { return neighbour }
+      prove every other: List<F64> {
+        if is_neighbour_in(index, other, point, parameters) and other[index] == setting {
+          other == neighbour and key_of(other) == key_of(neighbour) and @has(other)
+        }
+      }
     }
   }
 
@@ -31,4 +70,16 @@ pub fn History.untried_neighbour(self, point: [F64], parameters: [Parameter]) ->
 // A float can't be a key. The two zeros have different bits, but are the same value to the caller.
 fn key_of(point: [F64]) -> List<u64> {
   point.map(value => if value == 0.0 { 0 } else { value.bits() })
+}
+
+pub spec fn History.has(self, point: List<F64>) -> Bool {
+  opaque
+
+  @costs.has(key_of(point))
+}
+
+pub spec fn History.has_neighbours_of(self, point: [F64], parameters: [Parameter]) -> Bool {
+  every other: List<F64> {
+    if is_neighbour(other, point, parameters) { @has(other) }
+  }
 }

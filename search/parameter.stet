@@ -26,10 +26,16 @@ pub table Fault     | description: Str {
 pub fn Parameter.allows(self, value: F64) -> Bool { value.is_finite() and @low <= value <= @high }
 
 // Whether the start is the only value that it can take.
-pub fn Parameter.is_fixed(self) -> Bool { @low == @high or (@dial()?.has_one_setting() else false) }
+pub fn Parameter.is_fixed(self) -> Bool {
+  claim result == is_held(self)
+
+  @low == @high or (@dial()?.has_one_setting() else false)
+}
 
 // Returns none if the parameter is smooth, or if its notch is ignored.
 internal fn Parameter.dial(self) -> Dial? {
+  claim identical(result, dial_of(self))
+
   if @low == @high { return none }
   Dial { start: @start, notch: try @notch, low: @low, high: @high }
 }
@@ -67,8 +73,51 @@ pub spec fn is_in_bounds(value: F64, parameter: Parameter) -> Bool {
   parameter.low <= value <= parameter.high and -F64.infinity() < value < F64.infinity()
 }
 
-pub spec fn is_point_in_bounds(point: [F64], parameters: [Parameter]) -> Bool {
-  point.size == parameters.size and every i, value in point { is_in_bounds(value, parameters[i]) }
+pub spec fn dial_of(parameter: Parameter) -> Dial? {
+  Parameter { start, low, high, .. } = parameter
+  if parameter.notch is some(notch) and low != high {
+    Dial { start, notch, low, high }
+  } else {
+    none
+  }
+}
+
+// Whether a value is within the bounds, and is a setting if the parameter has a notch.
+pub spec fn is_allowed(value: F64, parameter: Parameter) -> Bool {
+  is_in_bounds(value, parameter) and if dial_of(parameter) is some(dial) { dial.has(value) }
+}
+
+pub spec fn is_point_allowed(point: [F64], parameters: [Parameter]) -> Bool {
+  point.size == parameters.size and every i, value in point { is_allowed(value, parameters[i]) }
+}
+
+pub spec fn is_held(parameter: Parameter) -> Bool {
+  parameter.low == parameter.high
+    or (dial_of(parameter) is some(dial)
+      and dial.setting_by_rule(-1.0) is none
+      and dial.setting_by_rule(1.0) is none)
+}
+
+pub spec fn varies_notches(parameters: [Parameter]) -> Bool {
+  any parameter in parameters { parameter.notch is not none and not is_held(parameter) }
+}
+
+pub spec fn is_neighbour(other: [F64], point: [F64], parameters: [Parameter]) -> Bool {
+  any i in 0..parameters.size { is_neighbour_in(i, other, point, parameters) }
+}
+
+// Whether `other` is at the next setting in parameter i, and the same as `point` in the rest.
+pub spec fn is_neighbour_in(i: Int, other: [F64], point: [F64], parameters: [Parameter]) -> Bool {
+  0 <= i < parameters.size
+    and other.size == parameters.size
+    and point.size == parameters.size
+    and dial_of(parameters[i]) is some(dial)
+    and dial.beside(point[i]).has(other[i])
+    and every j, value in point { j == i or other[j] == value }
+}
+
+pub spec fn are_sound(parameters: [Parameter]) -> Bool {
+  every parameter in parameters { is_sound(parameter) }
 }
 
 pub spec fn is_sound(parameter: Parameter) -> Bool {

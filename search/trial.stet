@@ -41,3 +41,7 @@ pub spec fn is_trial_of(trial: Trial, report: Report) -> Bool {
     none => not report.score.is_finite()
   }
 }
+
+pub spec fn was_tried(point: [F64], reports: [Report]) -> Bool {
+  any report in reports { report.point == point }
+}
