@@ -339,7 +339,12 @@ spec fn Search.is_where_it_began(self, best: Trial) -> Bool {
   are_near(descent.origin, best.point, @parameters, @options.tolerance)
 }
 
-spec fn Search.keeps_notch_rules(self) -> Bool {
+// Whether these are the points that have been scored, in order.
+internal spec fn Search.has_scored(self, points: [List<F64>]) -> Bool {
+  points.size == @reports.size and every i, point in points { identical(point, @reports[i].point) }
+}
+
+internal spec fn Search.keeps_notch_rules(self) -> Bool {
   history = @history else return true
   (every point: List<F64> { history.has(point) == was_tried(point, @reports) })
     and @never_repeats()

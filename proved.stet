@@ -1,6 +1,6 @@
 // Rules about whole searches. This file is only here for its proofs, and users can't import it.
 import ./neldermead { Options, Outcome, Parameter, Search, minimise }
-import ./search/parameter { is_point_allowed }
+import ./search/parameter { is_neighbour, is_point_allowed, varies_notches }
 
 // The scores come from a list, so that these rules hold for any function, even one whose answers
 // change from call to call. Both versions note each point that they're asked to evaluate.
@@ -26,6 +26,24 @@ pub fn by_hand(
     every point in asked { is_point_allowed(point, parameters) }
   }
 
+  // With notches, no point is asked for twice, and the answer's neighbours have all been asked for.
+  claim if (old asked).is_empty() and varies_notches(parameters) {
+    every i, point in asked {
+      every j in 0..i { asked[j] != point }
+    }
+  }
+
+  claim if succeeds
+      and (old asked).is_empty()
+      and varies_notches(parameters)
+      and result.stop_reason is :settled | :collapsed {
+    every point: List<F64> {
+      if is_neighbour(point, result.best.point, parameters) {
+        any each in asked { each == point }
+      }
+    }
+  }
+
   // A setup that's refused has had nothing tried.
   claim if fails { asked.size == old asked.size }
 
@@ -35,6 +53,8 @@ pub fn by_hand(
   var search = Search(parameters, options)
   while search.ask() is some(point) {
     decreases options.max_evaluations - search.evaluations
+    invariant search.keeps_notch_rules()
+    invariant if (old asked).is_empty() { search.has_scored(asked) }
 
     search.tell(evaluate(point, scores, edit asked)) catch _ { never }
   }
