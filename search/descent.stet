@@ -9,12 +9,15 @@
 import ./axis { Axis }
 import ./history { History }
 import ./parameter { Parameter, are_near, are_sound, is_held, is_point_allowed }
-import ./simplex { Position, Simplex, Vertex, is_within }
+import ./simplex { Simplex, Vertex, is_within }
 import ./trial { Trial }
 
 // A parameter that the simplex moves, its place in a point, and the origin's coordinate on its
 // axis.
 type Dimension { index: Size, axis: Axis, home: F64 }
+
+// Where the simplex was in one dimension, and how wide, when that width last changed by much.
+type Mark { coordinate: F64, width: F64 }
 
 // A distance can be halved about this often on its way from the largest float to 0.
 const most_halvings = 2100
@@ -28,10 +31,10 @@ pub type Descent {
   is_spent: Bool = false,
   // A neighbour of the best point, which is being tried while the simplex waits.
   neighbour: List<F64>? = none,
-  // Where the simplex began, or last was while it was more than a few notches wide.
-  last_wide: Position,
+  // There's one for each dimension.
+  marks: List<Mark>,
 }
-  claim @simplex.proposal.size == @dimensions.size and @last_wide.size == @dimensions.size
+  claim @simplex.proposal.size == @dimensions.size and @marks.size == @dimensions.size
   claim are_sound(@parameters) and is_point_allowed(@origin, @parameters)
   claim any parameter in @parameters { not is_held(parameter) }
   claim if @neighbour is some(point) { is_point_allowed(point, @parameters) }
@@ -74,7 +77,8 @@ pub fn Descent.around(
   })
 
   simplex = Simplex(Vertex { position: first, cost: origin.cost() }, corners)
-  Descent { parameters, origin: origin.point, dimensions, simplex, last_wide: first }
+  marks = first.map(coordinate => Mark { coordinate, width: 0.0 })
+  Descent { parameters, origin: origin.point, dimensions, simplex, marks }
 }
 
 // Returns the point to evaluate next, or none if the arithmetic has overflowed.
@@ -167,8 +171,8 @@ fn Descent.skip_tried(edit self, history: History, best: Trial, tolerance: F64) 
   @is_spent = true
 }
 
-// In a narrow valley, rounding can spoil every expansion of a small simplex, which then travels a
-// notch or a step at a time without ever collapsing. The limits here were found by experiment.
+// In a narrow valley, rounding can spoil every expansion of a simplex, which then travels many
+// times its own width without growing or collapsing. The limits here were found by experiment.
 fn Descent.enlarge_if_crawling(edit self, best: Trial) {
   proved require is_point_allowed(best.point, @parameters)
 
@@ -176,16 +180,15 @@ fn Descent.enlarge_if_crawling(edit self, best: Trial) {
     and (old @neighbour is not none or @neighbour is none)
   claim identical(@origin, old @origin) or identical(@origin, best.point)
 
-  if not @moves_notches() { return }
   position = @simplex.best_position() else return
-  if not @simplex.has_collapsed(@notches(8.0)) {
-    @last_wide = position
-    return
-  }
-
   for i, dimension in @dimensions {
-    distance = 16.0 * (dimension.axis.parameter.notch else dimension.axis.scale)
-    if not is_within(position[i], @last_wide[i], distance) { return @carry_on_from(best) }
+    width = max(@simplex.width(i), dimension.axis.parameter.notch else 0.0)
+    mark = @marks[i]
+    if not (mark.width / 4.0 <= width <= mark.width * 4.0) {
+      @marks[i] = Mark { coordinate: position[i], width }
+    } else if not is_within(position[i], mark.coordinate, 16.0 * mark.width) {
+      return @carry_on_from(best)
+    }
   }
 }
 
@@ -193,17 +196,18 @@ fn Descent.enlarge_if_crawling(edit self, best: Trial) {
 pub fn Descent.has_collapsed(self, tolerance: F64) -> Bool {
   if @neighbour is not none { return false }
   if @is_spent { return true }
-  if @moves_notches() { return @simplex.has_collapsed(@notches(0.5)) }
-  @simplex.has_collapsed(@dimensions.map(each => tolerance * each.axis.scale))
+  if not @moves_notches() {
+    return @simplex.has_collapsed(@dimensions.map(each => tolerance * each.axis.scale))
+  }
+
+  // The settings are chosen once it's within half a notch, however wide it is in the smooth ones.
+  @simplex.has_collapsed(
+    @dimensions.map(each => 0.5 * (each.axis.parameter.notch else F64.infinity()))
+  )
 }
 
 fn Descent.moves_notches(self) -> Bool {
   @dimensions.any(each => each.axis.parameter.notch is not none)
-}
-
-// A distance of so many notches in each dimension. It puts no limit on a smooth parameter.
-fn Descent.notches(self, count: F64) -> List<F64> {
-  @dimensions.map(each => count * (each.axis.parameter.notch else F64.infinity()))
 }
 
 pub fn Descent.began_near(self, point: [F64], tolerance: F64) -> Bool {

@@ -67,6 +67,19 @@ pub fn Simplex.best_position(self) -> Position? {
   if @move is :reflect { @vertices[0].position } else { none }
 }
 
+// How far the furthest vertex is from the best one, in one dimension.
+pub fn Simplex.width(self, dimension: Size) -> F64 {
+  proved require dimension < @proposal.size
+
+  best = @vertices[0].position[dimension]
+  var width = 0.0
+  for vertex in @vertices {
+    width = max(width, (vertex.position[dimension] - best).abs())
+  }
+
+  width
+}
+
 // Whether no move is under way, and in each dimension, every vertex is within that dimension's
 // distance of the best one.
 pub fn Simplex.has_collapsed(self, distances: [F64]) -> Bool {

@@ -15,6 +15,12 @@ test "the reflection's cost decides the next move" {
   expect triangle_after([each(3.0, F64.infinity())]).proposal == [1.0, 2.0]  // Contract inside.
 }
 
+test "its width in each dimension is measured from the best vertex" {
+  // The best vertex is then (6, -8), and the others are (0, 0) and (4, 0).
+  simplex = triangle_after([0.5, 0.25])
+  expect simplex.width(0) == 6.0 and simplex.width(1) == 8.0
+}
+
 test "a failed contraction shrinks the simplex toward its best vertex" {
   expect triangle_after([each(2.5, 9.0), 3.0]).proposal == [2.0, 0.0]
   expect triangle_after([each(2.5, 9.0), 3.0, 0.0]).proposal == [0.0, 2.0]

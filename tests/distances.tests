@@ -1,4 +1,4 @@
-// A search with notches covers long distances in few trials. Every step here is a single notch.
+// A search with notches covers long distances in few trials.
 import random
 
 import neldermead { Parameter }
@@ -53,4 +53,33 @@ test "it doesn't crawl along a crease, whichever kind of parameter runs along it
 
   expect run.outcome.best.point[0] == targets[0].round()
   expect run.outcome.best.point[1].is_near(targets[1], 0.5) and run.points.size <= 800
+}
+
+// The simplex lies across the crease. It's dozens of notches wide that way, but only one along it.
+test "a simplex that's wide in one parameter doesn't walk notch by notch in another" {
+  run = record([whole, Parameter { ..whole, step: 30.0 }], at => {
+    1.967733137692317 * (at[0] - 57259.360464303456).abs()
+      + 0.1537203055913368 * (at[1] - 5904.383406327196).abs()
+  })
+
+  expect run.outcome.best.point == [57259.0, 5904.0] and run.points.size <= 500
+}
+
+test "nor does it crawl beside a smooth parameter, or along one" {
+  (steps, weights, targets) = each(
+    ([0.01, 30.0], [0.99030581452706, 0.6638843476621138], [76001.31546554841, 22447.45386544119]),
+    (
+      [-1.0, 30.0],
+      [4.473940328223605, 1.1509002094156595],
+      [39174.066971088185, 57786.24206299846],
+    ),
+  )
+
+  parameters = [Parameter { ..whole, step: steps[0] }, Parameter { start: 0.0, step: steps[1] }]
+  run = record(parameters, at => {
+    weights[0] * (at[0] - targets[0]).abs() + weights[1] * (at[1] - targets[1]).abs()
+  })
+
+  expect run.outcome.best.point[0] == targets[0].round()
+  expect run.outcome.best.point[1].is_near(targets[1], 0.001) and run.points.size <= 800
 }
