@@ -19,6 +19,10 @@ type Dimension { index: Size, axis: Axis, home: F64 }
 // Where the simplex was in one dimension, and how wide, when that width last changed by much.
 type Mark { coordinate: F64, width: F64 }
 
+// A point that's being tried while the simplex waits. It's a neighbour of `from`, or if that did
+// better, a setting further along the same way.
+type Probe { from: List<F64>, point: List<F64> }
+
 // A distance can be halved about this often on its way from the largest float to 0.
 const most_halvings = 2100
 
@@ -29,15 +33,16 @@ pub type Descent {
   simplex: Simplex,
   // The simplex keeps moving among points that were already tried, so it counts as collapsed.
   is_spent: Bool = false,
-  // A neighbour of the best point, which is being tried while the simplex waits.
-  neighbour: List<F64>? = none,
+  probe: Probe? = none,
   // There's one for each dimension.
   marks: List<Mark>,
 }
   claim @simplex.proposal.size == @dimensions.size and @marks.size == @dimensions.size
   claim are_sound(@parameters) and is_point_allowed(@origin, @parameters)
   claim any parameter in @parameters { not is_held(parameter) }
-  claim if @neighbour is some(point) { is_point_allowed(point, @parameters) }
+  claim if @probe is some(probe) {
+    is_point_allowed(probe.point, @parameters) and probe.from.size == @parameters.size
+  }
   claim every each in @dimensions {
     each.index < @parameters.size and identical(each.axis.parameter, @parameters[each.index])
   }
@@ -52,7 +57,7 @@ pub fn Descent.around(
 ) -> Descent? {
   proved require are_sound(parameters) and is_point_allowed(origin.point, parameters)
 
-  claim if result is some(descent) { descent.neighbour is none }
+  claim if result is some(descent) { descent.probe is none }
   claim match result {
     some(descent) =>
       identical(descent.origin, origin.point) and identical(descent.parameters, parameters)
@@ -84,9 +89,9 @@ pub fn Descent.around(
 // Returns the point to evaluate next, or none if the arithmetic has overflowed.
 pub fn Descent.proposal(self) -> List<F64>? {
   claim if result is some(point) { is_point_allowed(point, @parameters) }
-  claim if @neighbour is not none { identical(result, @neighbour) }
+  claim if @probe is some(probe) { result is some(point) and identical(point, probe.point) }
 
-  if @neighbour is some(neighbour) { return neighbour }
+  if @probe is some(probe) { return probe.point }
 
   var point = copy @origin
   for i, dimension in @dimensions {
@@ -101,7 +106,7 @@ pub fn Descent.proposal(self) -> List<F64>? {
 }
 
 pub fn Descent.tell(edit self, trial: Trial) {
-  if @neighbour is none { @simplex.tell(trial.cost()) }
+  if @probe is none { @simplex.tell(trial.cost()) }
 }
 
 // In a search with notches, this follows each score. It moves on until there's a new point to
@@ -117,16 +122,44 @@ pub fn Descent.find_untried(edit self, history: History, best: Trial, tolerance:
     not history.has(point)
   }
 
-  // The neighbour that was just tried has done better, so the search carries on from there.
-  if @neighbour.take() == best.point { @carry_on_from(best) }
+  // A neighbour has done better. The search leaps on that way until a leap fails, and so would be
+  // repeated, and then it carries on with a new simplex.
+  if @probe.take() is some(probe) and probe.from != best.point {
+    if @twice_as_far(probe.from, best.point) is some(point) and history.cost_of(point) is none {
+      @probe = Probe { from: probe.from, point }
+      return
+    }
+
+    @carry_on_from(best)
+  }
 
   @skip_tried(history, best, tolerance)
   if not @has_collapsed(tolerance) { return }
-  @neighbour = history.untried_neighbour(best.point, @parameters)
-  if @neighbour is not none or not @moves_notches() { return }
+  if history.untried_neighbour(best.point, @parameters) is some(point) {
+    @probe = Probe { from: best.point, point }
+    return
+  }
 
+  if not @moves_notches() { return }
   self = Descent.around(best, @parameters, holds_notches: true) else return
   @skip_tried(history, best, tolerance)
+}
+
+// Returns the settings that are twice as far from `from` as `to` is, or as far as the bounds allow.
+// It's none if the arithmetic has overflowed.
+fn Descent.twice_as_far(self, from: [F64], to: [F64]) -> List<F64>? {
+  proved require from.size == to.size and is_point_allowed(to, @parameters)
+
+  claim if result is some(point) { is_point_allowed(point, @parameters) }
+
+  var point = copy to
+  for i, parameter in @parameters {
+    dial = parameter.dial() else continue
+    further = to[i] + (to[i] - from[i])
+    point[i] = try dial.nearest(further.clamp(parameter.low, parameter.high))
+  }
+
+  point
 }
 
 // Starts a new simplex, which is larger the further the last one got. One that's only a few notches
@@ -135,7 +168,7 @@ fn Descent.carry_on_from(edit self, best: Trial) {
   proved require is_point_allowed(best.point, @parameters)
 
   claim identical(@parameters, old @parameters) and identical(@origin, best.point)
-  claim @neighbour is none
+  claim @probe is none
 
   var steps = 1.0
   for i, parameter in @parameters {
@@ -150,9 +183,9 @@ fn Descent.carry_on_from(edit self, best: Trial) {
 
 // Gives the simplex the scores that are already known, for as long as it proposes those points.
 fn Descent.skip_tried(edit self, history: History, best: Trial, tolerance: F64) {
-  proved require is_point_allowed(best.point, @parameters) and @neighbour is none
+  proved require is_point_allowed(best.point, @parameters) and @probe is none
 
-  claim identical(@parameters, old @parameters) and @neighbour is none
+  claim identical(@parameters, old @parameters) and @probe is none
   claim identical(@origin, old @origin) or identical(@origin, best.point)
   claim if not @has_collapsed(tolerance) and @proposal() is some(point) { not history.has(point) }
 
@@ -176,8 +209,7 @@ fn Descent.skip_tried(edit self, history: History, best: Trial, tolerance: F64) 
 fn Descent.enlarge_if_crawling(edit self, best: Trial) {
   proved require is_point_allowed(best.point, @parameters)
 
-  claim identical(@parameters, old @parameters)
-    and (old @neighbour is not none or @neighbour is none)
+  claim identical(@parameters, old @parameters) and (old @probe is not none or @probe is none)
   claim identical(@origin, old @origin) or identical(@origin, best.point)
 
   position = @simplex.best_position() else return
@@ -194,7 +226,7 @@ fn Descent.enlarge_if_crawling(edit self, best: Trial) {
 
 // This doesn't ask the scores to agree as well, since noisy ones never would.
 pub fn Descent.has_collapsed(self, tolerance: F64) -> Bool {
-  if @neighbour is not none { return false }
+  if @probe is not none { return false }
   if @is_spent { return true }
   if not @moves_notches() {
     return @simplex.has_collapsed(@dimensions.map(each => tolerance * each.axis.scale))

@@ -1,7 +1,7 @@
 // A search with notches covers long distances in few trials.
 import random
 
-import neldermead { Parameter }
+import neldermead { Options, Parameter }
 import ./recording { record }
 
 const whole = Parameter { start: 0.0, step: 1.0, notch: 1.0 }
@@ -82,4 +82,34 @@ test "nor does it crawl beside a smooth parameter, or along one" {
 
   expect run.outcome.best.point[0] == targets[0].round()
   expect run.outcome.best.point[1].is_near(targets[1], 0.001) and run.points.size <= 800
+}
+
+// Beside a cusp, each new simplex collapses where it began, so only a neighbour makes progress.
+test "it doesn't walk from neighbour to neighbour" {
+  targets = [79442.54214212169, 32994.5401669916, 73929.97010732334]
+  weights = [1.082597644365499, 0.2242339681338136, 0.73632390861066]
+  run = record(List.filled(3, whole), point => {
+    var total = 0.0
+    for i, target in targets { total += weights[i] * (point[i] - target).abs().sqrt() }
+    total
+  })
+
+  expect run.outcome.best.point == targets.map(target => target.round())
+  expect run.outcome.stop_reason == :settled and run.points.size <= 1200
+}
+
+// Only the line through the start is valid, and the step points the wrong way along it.
+test "it follows a better neighbour a long way, as far as the last setting" {
+  (low, end) = each((-F64.infinity(), -100_000.0), (-777.5, -777.0))
+  parameters = [Parameter { ..whole, low }, whole, whole]
+  run = record(
+    parameters,
+    at => {
+      if at[1] == 0.0 and at[2] == 0.0 { (at[0] + 1e5).abs() } else { F64.nan() }
+    },
+    Options { max_restarts: 0 },
+  )
+
+  expect run.outcome.best.point == [end, 0.0, 0.0] and run.points.size <= 1200
+  expect not run.has_repeats()
 }
