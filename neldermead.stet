@@ -215,6 +215,9 @@ pub fn Search.tell(edit self, score: F64) fails NotAsked {
   }
 
   if edit @history is some(history) {
+    // Without this step, the claim about where each simplex begins takes a long search.
+    prove varies_notches(@parameters)
+
     history.add(latest)
     if edit @descent is some(descent) { descent.find_untried(history, best, @options.tolerance) }
   }
