@@ -38,18 +38,17 @@ None.
   each step is at least a billionth of its parameter's distance from the start.
 - There's no restart if the simplex collapsed where it began, or if no score has been valid.
 - If the simplex collapses on the last evaluation allowed, the search only reports
-  `:out_of_evaluations` if it would otherwise have restarted.
+  `:out_of_evaluations` if it would otherwise have restarted, or with notches, had a new point to try.
 - A tolerance near 1 may be met almost at once, and the search then stops as `:settled`.
 
 ### With notches
-- The settings are start + k × notch, for each whole k, within the bounds. A sum within a millionth
-  of a notch of a bound is exactly that bound, but the start always stays as it was given.
-- A parameter whose only setting is its start is held fixed. Its step and notch are still checked,
-  unless its bounds are equal.
-- A notch is unusable unless it's finite, above zero, and changes the start in both directions. The
-  bounds, the start and the step are checked first.
-- A step goes to the nearest setting, and is at least one notch.
-- The tolerance is always checked, but only applies to smooth parameters.
-- If a neighbour is better, the search carries on from there. That isn't a restart.
-- A search that varies a notched parameter covers long distances in few trials, ends promptly when it
-  has nothing new to try, and is only out of evaluations if it had a new point to ask for.
+- A notch has to change the start in both directions. The bounds, the start and the step are checked
+  before it.
+- A parameter whose only setting is its start still has its step and notch checked, unless its bounds
+  are equal.
+- A step goes to the nearest setting, or the lower of two that tie. Being at least one notch outranks
+  the cut to half of the range.
+- The neighbours are tried before a search stops for having no valid score, too.
+- A restart that needs no new point is played out and counted, even after the last evaluation allowed.
+- Far from the start, settings that round to the same number count as one, and a neighbour is the
+  next one that differs.

@@ -43,18 +43,54 @@ fn main() {
 }
 ```
 
-demo/main.stet fits a reaction curve and tunes a simulated motor controller.
+## Whole numbers, and dials with notches
+
+Give a parameter a `notch`, which is the distance between its settings, and you're only asked for
+those. A whole start and a notch of 1 give exact whole numbers. A parameter without a notch is
+smooth, and a search may mix both kinds.
+
+```stet
+import local/neldermead { Parameter, minimise }
+
+fn main() {
+  turns = Parameter { start: 3.0, step: 2.0, low: 1.0, high: 20.0, notch: 1.0 }
+  gap = Parameter { start: 1.0, step: 0.5, low: 0.0, high: 10.0 }
+  best = minimise([turns, gap], at => (at[0] - 7.3).powi(2) + (at[1] - 2.345).powi(2)).best
+
+  if best.score is not none {
+    // This prints "7 turns, 2.345 apart".
+    Console.print("{best.point[0]} turns, {best.point[1].to_fixed(3)} apart")
+  }
+}
+```
+
+- The settings are start + k × notch, for each whole k, within the bounds. A bound needn't be one,
+  but a sum within a millionth of a notch of a bound is exactly that bound. The start stays as you
+  gave it, and if it's the only setting, the parameter is held fixed.
+- A notch must be finite, above zero, and large enough to change the start.
+- A step goes to a setting, and is at least one notch.
+- A search that varies a notched parameter never asks for the same point twice. To do that, it keeps
+  every point in memory. It's only `:out_of_evaluations` if it had a new point to ask for.
+- A point's neighbours are one notch up or down in one notched parameter. A search is only `:settled`
+  or `:collapsed` once every neighbour of its answer has been tried, and none was better. If one is
+  better, it carries on from there, even with no restarts left.
+
+**A better setting may still lie diagonally, or further off.** That's likeliest when two parameters
+only help if they're changed together.
+
+demo/main.stet fits a reaction curve, and tunes a simulated motor controller whose gains go in halves.
 
 ## Reference
 
-A `Parameter` has a `start`, a `step`, and optionally `low` and `high`, which are inclusive. Choose a
-step that makes a clear difference to the score. Equal bounds hold a parameter fixed. A start outside
-its bounds is refused, and not moved inside.
+A `Parameter` has a `start`, a `step`, and optionally a `notch`, and `low` and `high`, which are
+inclusive. Choose a step that makes a clear difference to the score. Equal bounds hold a parameter
+fixed, and its step and notch are then ignored. A start outside its bounds is refused, and not moved
+inside.
 
 | Call | What it does |
 |-|-|
 | `minimise(parameters, score_of, options)` | Runs a whole search, and returns `best`, `stop_reason`, `evaluations` and `restarts`. |
-| `Search(parameters, options)` | Starts a search. Like `minimise`, it fails with a `SetupError` for impossible bounds, a start outside them, an unusable step or bad options. |
+| `Search(parameters, options)` | Starts a search. Like `minimise`, it fails with a `SetupError` for impossible bounds, a start outside them, an unusable step or notch, or bad options. |
 | `search.ask()` | Returns the next point, or none if the search has stopped. It returns the same point until that has a score. |
 | `search.tell(score)` | Scores that point. It fails with `NotAsked` if no point is waiting. |
 | `search.run(score_of)` | Asks and tells until the search stops. If `score_of` fails, the search keeps its best point and can be resumed. |
@@ -67,7 +103,7 @@ function with no minimum, such as -x², can end as `:settled` just before its sc
 
 | Option | Default | Meaning |
 |-|-|-|
-| `tolerance` | 1e-6 | The simplex has collapsed when it's within this fraction of a step of its best point. It must be at least 0 and less than 1. For slow or noisy trials, try 0.01 to 0.1. |
+| `tolerance` | 1e-6 | The simplex has collapsed when it's within this fraction of a step of its best point. It must be at least 0 and less than 1, though it only applies to smooth parameters. For slow or noisy trials, try 0.01 to 0.1. |
 | `max_evaluations` | 10,000 | The limit for the whole search, restarts included. |
 | `max_restarts` | 3 | How often a collapsed simplex may be rebuilt around the best point. |
 
@@ -89,14 +125,20 @@ Keep well below 1, since at 0.9 a search can say `:settled` after a few trials, 
 
 It uses Gao and Han's coefficients for expansion and contraction, 1 for reflection and 1/2 for
 shrinking. Bounds are kept by a smooth change of coordinates within a step of each bound, so the
-simplex isn't flattened against one. A minimum on a bound is approached very closely, but may not be
-hit exactly.
+simplex isn't flattened against one. A smooth parameter's minimum on a bound is approached very
+closely, but may not be hit exactly.
+
+With notches, the simplex still moves freely, and each point is rounded to the nearest settings. Once
+it's within half a notch, a second simplex moves any smooth parameters alone. A better neighbour is
+followed in leaps that double, and a simplex that only crawls is replaced by a larger one. Neither
+counts as a restart. Two whole numbers typically take 200 trials to go 100,000 notches.
 
 The search is local. It can stall short of a minimum, even when it says `:settled`, and it weakens as
 parameters multiply: Rosenbrock's valley takes about 300 evaluations with 2 parameters, 3,000 with 8,
 and more than the default limit with 20. No score is measured a second time to check it, so with
-noisy trials the best one may just have been lucky. But the moves can land on a point that was
-already tried, most often with one parameter, and you're then asked for it again.
+noisy trials the best one may just have been lucky. But unless a notched parameter varies, the moves
+can land on a point that was already tried, most often with one parameter, and you're then asked for
+it again.
 
 Nothing is random. So to resume a search in a later run, make a new one with the same setup, and for
 each saved score in order, `ask` and then `tell` it. Save the points too, and check that they match,
@@ -108,9 +150,14 @@ These hold for any setup and any scores.
 
 - Every point that you're asked to try is finite and within your bounds, and so is the answer. The
   first point is exactly the start, and asking again before you report a score changes nothing.
-- A search starts exactly when each start is finite and within its bounds, each step that's needed is
-  usable, the tolerance is at least 0 and less than 1, and at least one evaluation is allowed. So
-  impossible bounds are always refused. Nothing is tried before a refusal.
+- A notched parameter is at one of its settings in every point, and in the answer. Where there are
+  too many notches from the start for a float to count, about 1e308, any float counts as a setting.
+- A search that varies a notched parameter never has you score a point twice. If it stops as
+  `:settled` or `:collapsed`, you've tried each neighbour that it found for the answer, and none was
+  better. Finding the next setting up and down is only tested.
+- A search starts exactly when each start is finite and within its bounds, each step and notch that's
+  needed is usable, the tolerance is at least 0 and less than 1, and at least one evaluation is
+  allowed. So impossible bounds are always refused. Nothing is tried before a refusal.
 - A refusal blames the tolerance exactly when that's out of range and every parameter is sound.
 - Once you've reported a score, the answer is a point that you were asked to try, with the score that
   you gave it, and no valid score in any restart was lower. It's the earliest of those that tie, and
@@ -119,10 +166,12 @@ These hold for any setup and any scores.
   the same answer, stop reason and counts of evaluations and restarts.
 - A search ends, after at least one evaluation and at most `max_evaluations`.
 - When the simplex collapses, the search stops or restarts around the best point. It restarts exactly
-  when that point has a valid score and is more than the tolerance from where the simplex began, and
-  both a restart and an evaluation are left. Neighbouring floats always count as near.
+  when that point has a valid score and isn't near where the simplex began, and both a restart and an
+  evaluation are left. A smooth parameter is near if it's within the tolerance or at a neighbouring
+  float, and a notched one if it's at the same setting. A search that varies a notched parameter may
+  also restart with no evaluation left, and may begin a simplex at the best point without a restart.
 - The stop reason agrees with that, even on the last evaluation allowed. In particular, `:settled`
-  means that every parameter is within its tolerance of where the last simplex began.
+  means that every parameter is near where the last simplex began.
 - If the function passed to `run` fails, that call isn't counted and the search hasn't stopped.
 - No call panics, unless the function that you passed does, or memory runs out.
 
@@ -150,9 +199,16 @@ rule above depends on one.
 - That the moves are Nelder and Mead's. They're compared with a textbook version on random scores.
 - That it finds minima, on Rosenbrock's valley, on random convex problems with bounds, and on
   bowls that are up to 1e40 steps away or whose steps are only a few floats long.
+- That a search without notches asks for the same points, and gives the same answer and stop reason,
+  as before there were notches. That's checked on 500 recorded searches.
+- That a search with notches finds the best setting of a bowl, goes long distances in few trials, ends
+  promptly when it has nothing new to try, and is only out of evaluations if it had a new point.
+- That a step goes to the nearest setting, and that the tolerance doesn't affect a search whose
+  parameters all have notches.
 - That an accepted tolerance lets a search on a slope get past its first steps, unless those were
   rounded or shortened to within the tolerance.
-- That each simplex begins with one step along each parameter, while the others stay exactly still.
+- That a search or a restart begins with one step along each parameter, while the others stay exactly
+  still.
 - That a tiny step is lengthened to between two and four floats, and a huge one is shortened to fit.
 - When the simplex counts as collapsed, and that a short search of ordinary numbers doesn't overflow.
 - That a run which is resumed after a failure ends as an unbroken one would.
