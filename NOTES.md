@@ -1,7 +1,10 @@
 # Notes
 
 ## Open questions
-None.
+- Should a guess that's between two settings be moved to the nearer one? For now it's refused, as a
+  start outside its bounds is, unless it's within a millionth of a notch of a setting.
+- Should a guess that repeats the start or an earlier guess be refused? For now it's accepted. A search
+  that varies a notched parameter passes over it, to keep rule 8, and any other asks for it again.
 
 ## Rules that must always hold
 1. I'm never asked to try a point outside my bounds, or one that isn't made of finite numbers.
@@ -19,11 +22,15 @@ None.
    better.
 10. All of these hold with notches too, and a search without notches gives the same points, answer and
     stop reason as it did before there were notches.
+11. All of these hold with guesses too, and the answer is never worse than a guess that I've scored.
+12. Without guesses, a search gives the same points, answer and stop reason as it did before there
+    were guesses.
 
 ## Other rules
-- The first point is exactly the start. The next ones each move one parameter by its step, or the
-  other way if that would cross a bound. That value may be rounded, but the others stay exactly as
-  they were. If rounding leaves no room either way, the step ends on a bound.
+- The first point is exactly the start, and any guesses follow. The next ones each move one parameter
+  of the best of those by its step, or the other way if that would cross a bound. That value may be
+  rounded, but the others stay exactly as they were. If rounding leaves no room either way, the step
+  ends on a bound.
 - A step is cut to half of its parameter's range, and the tolerance is a fraction of the cut step.
 - Bounds that are only a few floats apart may go unsearched.
 - A tiny step is lengthened to between two and four floats, and a huge one is shortened so that it
@@ -31,9 +38,9 @@ None.
 - A step is unusable if it isn't finite, or is too small to change the start. A fixed parameter's step
   is ignored.
 - A bad parameter is reported before a bad tolerance, and a bad tolerance before a bad limit on
-  evaluations. The options are checked even when there's nothing to vary.
-- With no parameters, or only fixed ones, the start is evaluated once. If its score is invalid, the
-  reason is `:no_valid_score` and not `:settled`.
+  evaluations. Guesses come last. The options are checked even when there's nothing to vary.
+- With no parameters, or only fixed ones, the start is evaluated once, and again for each guess. If no
+  score is valid, the reason is `:no_valid_score` and not `:settled`.
 - A restart takes the original steps from the best point in the same way, and reuses its score. But
   each step is at least a billionth of its parameter's distance from the start.
 - There's no restart if the simplex collapsed where it began, or if no score has been valid.
@@ -52,3 +59,12 @@ None.
 - A restart that needs no new point is played out and counted, even after the last evaluation allowed.
 - Far from the start, settings that round to the same number count as one, and a neighbour is the
   next one that differs.
+
+### With guesses
+- The first guess that can't be used is reported: for its number of values, or else for its first
+  value at fault. Every guess is checked, even one that the limit on evaluations wouldn't reach.
+- A guess has to give a fixed parameter its one value.
+- A value outside its bounds is refused, however near it is to a setting.
+- The first steps from a guess are as long as a restart's would be there, so each is at least a
+  billionth of its parameter's distance from the start.
+- A repeat that's passed over isn't an evaluation, and isn't a guess that's still to be tried.
