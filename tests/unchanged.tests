@@ -1,4 +1,4 @@
-// A search without notches asks for exactly the points that it did before there were notches.
+// A search that doesn't use a newer feature asks for exactly the points that it did before.
 import random
 
 import neldermead { Options, Parameter, Search }
@@ -15,11 +15,15 @@ fn any_parameter(edit rng: random.Rng) -> Parameter {
 
 fn mix(hash: u64, number: u64) -> u64 { (hash ^ number ^ (hash >> 29)) *% 0x100000001b3 }
 
-// The hash was recorded before notches were added. It covers every point, answer and stop reason.
-test "500 smooth searches go as they always have" {
+// The hash covers every point, answer and stop reason.
+fn hash_of_500_searches(has_notches: Bool) -> u64 {
   var rng = random.new(1), hash: u64 = 0
   for _ in 0..500 {
-    parameters = List.filled_by(1 + rng.below(4), _ => any_parameter(edit rng))
+    parameters = List.filled_by(1 + rng.below(4), _ => {
+      notch = if has_notches and rng.below(3) > 0 { [0.1, 0.5, 2.0][rng.below(3)] } else { none }
+      Parameter { ..any_parameter(edit rng), notch }
+    })
+
     options = Options {
       tolerance: [0.0, 1e-6, 0.05, 0.9][rng.below(4)],
       max_evaluations: 1 + rng.below([20, 600][rng.below(2)]),
@@ -40,5 +44,15 @@ test "500 smooth searches go as they always have" {
     hash = mix(mix(hash, u64(Int(outcome.stop_reason))), u64(outcome.restarts))
   }
 
-  expect hash == 15432988066557749428
+  hash
+}
+
+// This was recorded before notches were added.
+test "500 smooth searches go as they always have" {
+  expect hash_of_500_searches(has_notches: false) == 15432988066557749428
+}
+
+// This was recorded before guesses were added.
+test "500 searches with notches go as they always have" {
+  expect hash_of_500_searches(has_notches: true) == 7149384062504707769
 }
