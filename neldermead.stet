@@ -8,7 +8,8 @@ pub module
 must not panic
 
 import ./search/descent { Descent }
-import ./search/history { History }
+import ./search/guess { point_for }
+import ./search/history { History, without_repeats }
 import ./search/parameter {
   are_near, are_sound, is_held, is_neighbour, is_point_allowed, is_sound, varies_notches,
 }
@@ -16,6 +17,7 @@ import ./search/trial { Report, is_best_of, is_earliest_of, was_tried }
 
 pub type Parameter = parameter.Parameter
 pub type Fault = parameter.Fault
+pub type GuessFault = guess.GuessFault
 pub type Trial = trial.Trial
 
 pub data Options {
@@ -26,10 +28,17 @@ pub data Options {
   max_evaluations: Int = 10_000,
   // How often a simplex that has collapsed may be rebuilt around the best point, at its first size.
   max_restarts: Size = 3,
+  // Points to try after the start, in order, each with a value for every parameter. The search then
+  // takes its first steps from the best point so far.
+  guesses: List<List<F64>> = [],
 }
 
-// The index counts from 0.
-pub type SetupError = bad_parameter(Int, Fault) | bad_tolerance | no_evaluations_allowed
+// An index counts from 0.
+pub type SetupError =
+  | bad_parameter(Int, Fault)
+  | bad_tolerance
+  | no_evaluations_allowed
+  | bad_guess(Int, GuessFault)
 
 SetupError is Shown {
   fn text(self) -> Text {
@@ -38,6 +47,7 @@ SetupError is Shown {
       :bad_tolerance =>
         "tolerance is a fraction of the step, and must be at least 0 and less than 1"
       :no_evaluations_allowed => "max_evaluations must be at least 1"
+      :bad_guess(index, fault) => "guesses[{index}]: {fault}"
     }
   }
 }
@@ -76,7 +86,9 @@ pub type Search {
   pub readonly evaluations: Int = 0,
   pub readonly restarts: Int = 0,
   state: State,
-  // This is none until the start has a score.
+  // The points that come before the first simplex: the start, and then the guesses.
+  opening: List<List<F64>>,
+  // This is none until all of those have a score.
   descent: Descent? = none,
   // This is none unless a notched parameter can vary.
   history: History?,
@@ -151,11 +163,18 @@ pub fn Search.new(parameters: [Parameter], options: Options = Options {}) -> Sea
   if not (0.0 <= options.tolerance < 1.0) { fail :bad_tolerance }
   if options.max_evaluations < 1 { fail :no_evaluations_allowed }
 
+  start = parameters.map(parameter => parameter.start)
+  var opening: List<List<F64>> = [start]
+  for index, values in options.guesses {
+    opening.push(point_for(values, parameters) catch fault { fail :bad_guess(index, fault) })
+  }
+
   needs_history = parameters.any(each => each.notch is not none and not each.is_fixed())
   Search {
     parameters,
     options,
-    state: :ready(parameters.map(parameter => parameter.start)),
+    state: :ready(start),
+    opening: if needs_history { without_repeats(opening) } else { opening },
     history: if needs_history { History() } else { none },
   }
 }
@@ -210,8 +229,8 @@ pub fn Search.tell(edit self, score: F64) fails NotAsked {
   best = if @best is some(earlier) and not latest.beats(earlier) { earlier } else { latest }
   if edit @descent is some(descent) {
     descent.tell(latest)
-  } else {
-    @descent = Descent.around(latest, @parameters)
+  } else if @evaluations + 1 == @opening.size {
+    @descent = Descent.around(best, @parameters)
   }
 
   if edit @history is some(history) {
@@ -277,6 +296,10 @@ fn Search.advance(edit self, best: Trial, is_last: Bool) -> State {
 
   // It never carries on with a simplex that has collapsed.
   claim if result is :ready(_) and (old self).is_collapsed() { @restarts > old @restarts }
+
+  if @opening.get(@evaluations + 1) is some(next_guess) {
+    return if is_last { :stopped(:out_of_evaluations) } else { :ready(next_guess) }
+  }
 
   has_collapsed = @descent?.has_collapsed(@options.tolerance) else true
   if has_collapsed and @reason_not_to_restart(best) is some(reason) { return :stopped(reason) }

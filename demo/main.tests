@@ -1,5 +1,7 @@
 import system { FakeLog, FakeStdout }
 
+import neldermead { Outcome }
+
 // A search of a fine grid gives the same reaction curve, and 0.34 as the motor's least error.
 test "it fits the reaction and tunes the motor" {
   var stdout = FakeStdout.new()
@@ -29,4 +31,30 @@ test "the motor settles at gains that can be set, having tried each of their nei
   }
 
   expect search.stop_reason() == :settled
+}
+
+fn motor_trials(options: Options) -> (List<List<F64>>, Outcome) {
+  too_high = Parameter { ..gain, start: 8.0 }
+  var points = List<List<F64>>()
+  outcome = minimise([too_high, too_high], gains => {
+    points.push(gains)
+    run_motor(gains[0], gains[1])
+  }, options)
+
+  var search = Search([too_high, too_high], options)
+  for gains in points {
+    expect search.ask() == gains
+    search.tell(run_motor(gains[0], gains[1]))
+  }
+
+  expect search.best == outcome.best and search.stop_reason() == outcome.stop_reason
+  (points, outcome)
+}
+
+test "guesses rescue the motor from a start where the cutout always trips" {
+  expect motor_trials(Options {}).1.stop_reason == :no_valid_score
+
+  (points, outcome) = motor_trials(Options { guesses: [[2.0, 6.0], [4.0, 3.0]] })
+  expect points[..5] == [[8.0, 8.0], [2.0, 6.0], [4.0, 3.0], [5.0, 3.0], [4.0, 4.0]]
+  expect outcome.stop_reason == :settled and outcome.best.point == [5.0, 3.5] and points.size <= 30
 }

@@ -67,6 +67,16 @@ pub fn History.untried_neighbour(self, point: [F64], parameters: [Parameter]) ->
   none
 }
 
+// Leaves out each point that's the same as an earlier one.
+pub fn without_repeats(points: [List<F64>]) -> List<List<F64>> {
+  var seen = Set<List<u64>>(), kept = List<List<F64>>()
+  for point in points {
+    if seen.add(key_of(point)) { kept.push(point) }
+  }
+
+  kept
+}
+
 // A float can't be a key. The two zeros have different bits, but are the same value to the caller.
 fn key_of(point: [F64]) -> List<u64> {
   point.map(value => if value == 0.0 { 0 } else { value.bits() })

@@ -1,4 +1,4 @@
-// A helper for the tests of notches.
+// A helper for the tests of notches and guesses.
 import neldermead { Options, Outcome, Parameter, Search, minimise }
 
 pub data Recording { points: List<List<F64>>, outcome: Outcome }

@@ -4,7 +4,7 @@ import neldermead { Fault, Options, Parameter, Search, SetupError, minimise }
 const free = Parameter { start: 0.0, step: 1.0 }
 
 test "the defaults are the ones that README.md gives" {
-  documented = Options { tolerance: 1e-6, max_evaluations: 10_000, max_restarts: 3 }
+  documented = Options { tolerance: 1e-6, max_evaluations: 10_000, max_restarts: 3, guesses: [] }
   expect Options {} == documented and Search([free]).options == documented
   expect free.low == -F64.infinity() and free.high == F64.infinity() and free.notch is none
 }
@@ -39,4 +39,10 @@ test "a refusal says what to change" {
   expect "{SetupError.bad_tolerance}"
     == "tolerance is a fraction of the step, and must be at least 0 and less than 1"
   expect "{SetupError.no_evaluations_allowed}" == "max_evaluations must be at least 1"
+  expect "{SetupError.bad_guess(1, :wrong_size)}"
+    == "guesses[1]: it must have one value for each parameter"
+  expect "{SetupError.bad_guess(0, :bad_value(2))}"
+    == "guesses[0]: its value for parameters[2] must be a finite number within the bounds"
+  expect "{SetupError.bad_guess(3, :not_a_setting(1))}"
+    == "guesses[3]: its value for parameters[1] must be one of the settings"
 }

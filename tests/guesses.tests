@@ -1,0 +1,126 @@
+// Guesses are tried after the start, and the search goes on from the best point so far.
+import neldermead { Options, Parameter, Search, Stop, Trial, minimise }
+import ./recording { record }
+
+const free = Parameter { start: 0.0, step: 1.0 }
+const count = Parameter { start: 0.0, step: 2.0, low: 0.0, high: 20.0, notch: 1.0 }
+const nan = F64.nan()
+const three_guesses = Options { guesses: [[-10.0], [20.0], [30.0]] }
+
+fn two_dips(at: [F64]) -> F64 { min((at[0] - 1.0).powi(2) + 1.0, (at[0] - 20.25).powi(2)) }
+fn count_score(at: [F64]) -> F64 { (at[0] - 19.2).powi(2) }
+fn bowl(at: [F64]) -> F64 { (at[0] - 3.0).powi(2) + (at[1] - 5.0).powi(2) }
+
+test "a guess leads to the deeper dip, and going there isn't a restart" {
+  expect record([free], two_dips).outcome.best.point[0].is_near(1.0, 0.001)
+
+  max_restarts = each(3, 0)
+  run = record([free], two_dips, Options { ..three_guesses, max_restarts })
+  expect run.points[..5] == [[0.0], [-10.0], [20.0], [30.0], [21.0]]
+  expect run.outcome.best.point[0].is_near(20.25, 0.001)
+  expect run.outcome.restarts == min(max_restarts, 1)
+}
+
+test "it's out of evaluations if the limit comes before the last guess" {
+  run = record([free], two_dips, Options { ..three_guesses, max_evaluations: 3 })
+  expect run.points == [[0.0], [-10.0], [20.0]] and run.outcome.stop_reason == :out_of_evaluations
+  expect run.outcome.best == Trial { point: [20.0], score: 0.0625 }
+}
+
+test "a poor guess costs one evaluation, and changes nothing else" {
+  plain = record([free, free], bowl)
+  run = record([free, free], bowl, Options { guesses: [[100.0, 100.0]] })
+  expect run.points[1] == [100.0, 100.0] and run.points[..1] + run.points[2..] == plain.points
+  expect run.outcome.best == plain.outcome.best
+  expect run.outcome.stop_reason == plain.outcome.stop_reason
+}
+
+test "if every score ties or is invalid, it goes on from the start" {
+  score = each(1.0, nan)
+  run = record([free], _ => score, Options { guesses: [[5.0], [9.0]] })
+  expect run.points[..4] == [[0.0], [5.0], [9.0], [1.0]] and run.outcome.best.point == [0.0]
+}
+
+test "it goes on from the earlier of two guesses that tie" {
+  run = record([free], at => if at[0] == 0.0 { 2.0 } else { 1.0 }, Options {
+    guesses: [[5.0], [9.0]],
+  })
+
+  expect run.points[..4] == [[0.0], [5.0], [9.0], [6.0]]
+}
+
+test "the first step turns back from a guess that's on a bound" {
+  run = record([count], count_score, Options { guesses: [[20.0]] })
+  expect run.points[..3] == [[0.0], [20.0], [18.0]]
+  expect run.outcome.stop_reason == :settled and run.outcome.best.point == [19.0]
+}
+
+test "the first step from a distant guess isn't lost in rounding" {
+  run = record([free], at => (at[0] - 2e17).abs(), Options { guesses: [[1e17]] })
+  expect run.points[2] == [1e17 + 1e8] and run.outcome.best.point[0].is_near(2e17, 100.0)
+}
+
+test "a guess with the wrong number of values is refused before anything is tried" {
+  options = Options { guesses: [[1.0, 2.0], each([3.0][..], [3.0, 4.0, 5.0][..])] }
+  expect Search([free, free], options) fails :bad_guess(1, :wrong_size)
+  expect minimise([free, free], _ => panic("refused"), options) fails :bad_guess(1, :wrong_size)
+  expect Search([free, free], Options { ..options, tolerance: 2.0 }) fails :bad_tolerance
+}
+
+test "guesses are checked last, and the first at fault is reported, even beyond the limit" {
+  options = Options { max_evaluations: 0, guesses: [[0.0], [0.0], [2.5], [21.0]] }
+  expect Search([Parameter { ..count, step: 0.0 }], options) fails :bad_parameter(0, :bad_step)
+  expect Search([count], options) fails :no_evaluations_allowed
+
+  one_trial = Options { ..options, max_evaluations: 1 }
+  expect Search([count], one_trial) fails :bad_guess(2, :not_a_setting(0))
+  expect Search([Parameter { ..count, notch: none }], one_trial) fails :bad_guess(3, :bad_value(0))
+}
+
+test "a smooth search asks for a guess even if it's a repeat" {
+  run = record([free], two_dips, Options { guesses: [[0.0], [20.0], [20.0]] })
+  expect run.points[..5] == [[0.0], [0.0], [20.0], [20.0], [21.0]]
+}
+
+test "with notches, a repeat is passed over, however it's written" {
+  tenths = Parameter { ..free, notch: 0.1 }
+  guesses: List<List<F64>> = [[-0.0], [0.3], [5.0], [3.0 * 0.1], [0.0], [2.0], [5.0]]
+  run = record([tenths], count_score, Options { guesses })
+  expect run.points[..5] == [[0.0], [3.0 * 0.1], [5.0], [2.0], [6.0]] and not run.has_repeats()
+}
+
+test "with notches, a step that lands on a guess reuses its score" {
+  run = record([count], count_score, Options { guesses: [[12.0], [20.0], [18.0]] })
+  expect run.outcome.stop_reason == :settled and run.outcome.best.point == [19.0]
+  expect not run.has_repeats()
+}
+
+test "if the guesses leave nothing new to try, it isn't out of evaluations" {
+  options = Options { max_evaluations: 2, guesses: [[1.0], [1.0], [0.0]] }
+  run = record([Parameter { ..count, high: 1.0 }], count_score, options)
+  expect run.outcome.stop_reason == :settled and run.outcome.best.point == [1.0]
+}
+
+test "with nothing to vary, the guesses are still asked for" {
+  parameters = List.filled(each(0, 2), Parameter { ..free, low: 0.0, high: 0.0 })
+  start = parameters.map(parameter => parameter.start)
+  (max_evaluations, score, reason) = each(
+    (2, 1.0, Stop.out_of_evaluations),
+    (2, nan, Stop.out_of_evaluations),
+    (3, 1.0, Stop.settled),
+    (9, nan, Stop.no_valid_score),
+  )
+
+  run = record(parameters, _ => score, Options { max_evaluations, guesses: [start, start] })
+  expect run.points == List.filled(min(max_evaluations, 3), start)
+  expect run.outcome.stop_reason == reason
+}
+
+data Jammed {}
+
+test "a run that fails at a guess asks for it again when it's resumed" {
+  var search = Search([free], three_guesses)
+  expect search.run(at => if at == [20.0] { fail Jammed {} } else { two_dips(at) }) fails Jammed {}
+  expect search.evaluations == 2 and search.ask() == [20.0]
+  expect search.run(two_dips) == minimise([free], two_dips, three_guesses)
+}
