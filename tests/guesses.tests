@@ -1,5 +1,7 @@
 // Guesses are tried after the start, and the search goes on from the best point so far.
-import neldermead { Options, Parameter, Search, Stop, Trial, minimise }
+import random
+
+import neldermead { Options, Outcome, Parameter, Search, Stop, Trial, minimise }
 import ./recording { record }
 
 const free = Parameter { start: 0.0, step: 1.0 }
@@ -123,4 +125,40 @@ test "a run that fails at a guess asks for it again when it's resumed" {
   expect search.run(at => if at == [20.0] { fail Jammed {} } else { two_dips(at) }) fails Jammed {}
   expect search.evaluations == 2 and search.ask() == [20.0]
   expect search.run(two_dips) == minimise([free], two_dips, three_guesses)
+}
+
+// Whole starts give the same settings wherever they're counted from.
+test "after the guesses, it goes as a search that started at the best of them would" (seed: u16) {
+  var rng = random.new(seed)
+  parameters = List.filled_by(1 + rng.below(3), _ => Parameter {
+    start: 0.0,
+    step: [1.0, -3.0, 50.0][rng.below(3)],
+    low: [-10.0, -F64.infinity()][rng.below(2)],
+    high: [10.0, F64.infinity()][rng.below(2)],
+    notch: if rng.below(3) == 0 { 1.0 } else { none },
+  })
+
+  guesses = List.filled_by(1 + rng.below(5), _ => parameters.map(_ => F64(rng.below(21) - 10)))
+  opening = [parameters.map(parameter => parameter.start)] + guesses
+  best = opening.min_by(at => rugged(at) else F64.infinity()) else panic("it has the start")
+  moved = List.filled_by(best.size, i => Parameter { ..parameters[i], start: best[i] })
+
+  options = Options { tolerance: 0.01, max_restarts: rng.below(3) }
+  plain = record(moved, at => rugged(at) else nan, options)
+  run = record(parameters, at => rugged(at) else nan, Options { ..options, guesses })
+
+  var expected = List<List<F64>>()
+  has_notches = parameters.any(parameter => parameter.notch is not none)
+  for point in opening + plain.points[1..] {
+    if has_notches { expected.push_unique(point) } else { expected.push(point) }
+  }
+
+  expect run.points == expected
+  expect run.outcome == Outcome { ..plain.outcome, evaluations: expected.size }
+}
+
+// It has many dips and ties, and no valid score on one side.
+fn rugged(at: [F64]) -> F64? {
+  if at[0] < -3.0 { return none }
+  at.sum(value => (value - 4.0).abs() + 3.0 * (value.floor_mod(5.0) - 2.5).abs())
 }

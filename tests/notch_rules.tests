@@ -80,6 +80,23 @@ fn expect_rules(parameters: [Parameter], options: Options, seed: Int) -> Stop {
   reason
 }
 
+// Any point that one search asks for has to be a usable guess for another, and be tried unchanged.
+fn expect_rules_with_guesses(parameters: [Parameter], edit rng: random.Rng) -> Stop {
+  earlier = checked_run(parameters, any_options(edit rng), rng.below(1_000_000)).points
+  guesses = List.filled_by(1 + rng.below(8), _ => earlier[rng.below(earlier.size)])
+  var opening: List<List<F64>> = [earlier[0]]
+  for guess in guesses {
+    if not (varies_notches(parameters) and opening.has(guess)) { opening.push(guess) }
+  }
+
+  options = Options { ..any_options(edit rng), guesses }
+  seed = rng.below(1_000_000)
+  run = checked_run(parameters, options, seed)
+  expect run.points.first_items(opening.size) == opening.first_items(options.max_evaluations)
+  if run.points.size < opening.size { expect run.outcome.stop_reason == :out_of_evaluations }
+  expect_rules(parameters, options, seed)
+}
+
 fn any_options(edit rng: random.Rng) -> Options {
   Options {
     tolerance: [0.0, 0.01, 0.9][rng.below(3)],
@@ -104,6 +121,7 @@ test "the rules hold for ordinary dials" (seed: u16) {
   })
 
   expect expect_rules(parameters, any_options(edit rng), rng.below(1_000_000)) != :overflowed
+  expect expect_rules_with_guesses(parameters, edit rng) != :overflowed
 }
 
 const sizes = [0.0, 5e-324, 1e-300, 0.1, 1.0, 1.0000000000000002, 3.0, 1e16, 1e308, F64.max_value()]
@@ -126,11 +144,12 @@ test "the rules hold for extreme dials" (seed: u16) {
   })
 
   reason = expect_rules(parameters, any_options(edit rng), rng.below(1_000_000))
+  reason_with_guesses = expect_rules_with_guesses(parameters, edit rng)
 
   // Only numbers near the largest float have an excuse for overflowing this soon.
   if parameters.all(
     each => [each.start, each.step, each.notch else 0.0].all(x => x.abs() < 1e300)
   ) {
-    expect reason != :overflowed
+    expect reason != :overflowed and reason_with_guesses != :overflowed
   }
 }
