@@ -8,8 +8,8 @@ pub module
 must not panic
 
 import ./search/descent { Descent }
-import ./search/guess { point_for }
-import ./search/history { History, without_repeats }
+import ./search/guess { equal_points_stand_alike, is_usable, point_for, stands_for }
+import ./search/history { History, are_distinct, without_repeats }
 import ./search/parameter {
   are_near, are_sound, is_held, is_neighbour, is_point_allowed, is_sound, varies_notches,
 }
@@ -110,9 +110,18 @@ pub type Search {
   }
   claim if @best is some(best) { is_point_allowed(best.point, @parameters) }
   claim if @descent is some(descent) { identical(descent.parameters, @parameters) }
-  // It only goes without a simplex if there's nothing to vary.
-  claim if @descent is none and @evaluations > 0 {
-    @evaluations == 1
+  claim @opening.size >= 1 and every point in @opening { is_point_allowed(point, @parameters) }
+  claim if @is_opening() and @state is :ready(point) | :asked(point) {
+    identical(point, @opening[@evaluations])
+  }
+  // The first simplex is built before the last guess is counted, partway through `tell`.
+  claim if @evaluations + 1 < @opening.size { @descent is none }
+  claim every i, report in @reports {
+    if i < @opening.size { identical(report.point, @opening[i]) }
+  }
+  // After the guesses, it only goes without a simplex if there's nothing to vary.
+  claim if @descent is none and not @is_opening() {
+    @evaluations == @opening.size
       and @state is :stopped(_)
       and every parameter in @parameters { is_held(parameter) }
   }
@@ -139,10 +148,19 @@ pub fn minimise<E>(
 
 pub fn Search.new(parameters: [Parameter], options: Options = Options {}) -> Search
     fails SetupError {
+  spec is_sound_but_for_guesses = parameters.all(parameter => is_sound(parameter))
+    and 0.0 <= options.tolerance < 1.0
+    and options.max_evaluations >= 1
   claim succeeds
-    == (parameters.all(parameter => is_sound(parameter))
-      and 0.0 <= options.tolerance < 1.0
-      and options.max_evaluations >= 1)
+    == (is_sound_but_for_guesses and every each in options.guesses { is_usable(each, parameters) })
+
+  // A guess is blamed last, and it's the first one that can't be used.
+  claim if fails { (fails :bad_guess(_, _)) == is_sound_but_for_guesses }
+  claim if fails :bad_guess(index, _) {
+    0 <= index < options.guesses.size
+      and not is_usable(options.guesses[index], parameters)
+      and every each in options.guesses[..index] { is_usable(each, parameters) }
+  }
 
   // The tolerance is blamed after the parameters and before the limit, and only if it's at fault.
   claim (fails :bad_tolerance)
@@ -153,7 +171,7 @@ pub fn Search.new(parameters: [Parameter], options: Options = Options {}) -> Sea
   }
 
   claim if succeeds { result.evaluations == 0 and result.stop_reason() is none }
-  claim if succeeds { result.keeps_notch_rules() }
+  claim if succeeds { result.keeps_notch_rules() and result.opens_with_guesses() }
 
   for index, parameter in parameters {
     if parameter.fault() is some(fault) { fail :bad_parameter(index, fault) }
@@ -163,20 +181,51 @@ pub fn Search.new(parameters: [Parameter], options: Options = Options {}) -> Sea
   if not (0.0 <= options.tolerance < 1.0) { fail :bad_tolerance }
   if options.max_evaluations < 1 { fail :no_evaluations_allowed }
 
-  start = parameters.map(parameter => parameter.start)
-  var opening: List<List<F64>> = [start]
-  for index, values in options.guesses {
-    opening.push(point_for(values, parameters) catch fault { fail :bad_guess(index, fault) })
+  var opening = start_and_guesses(parameters, options.guesses)
+  spec with_repeats = opening
+  needs_history = parameters.any(each => each.notch is not none and not each.is_fixed())
+  if needs_history { opening = without_repeats(opening) }
+  prove every i, each in options.guesses {
+    any point in opening { stands_for(point, each, parameters) }
+  } by {
+    equal_points_stand_alike(with_repeats[i + 1], each, parameters)
   }
 
-  needs_history = parameters.any(each => each.notch is not none and not each.is_fixed())
   Search {
     parameters,
     options,
-    state: :ready(start),
-    opening: if needs_history { without_repeats(opening) } else { opening },
+    state: :ready(opening[0]),
+    opening,
     history: if needs_history { History() } else { none },
   }
+}
+
+fn start_and_guesses(parameters: [Parameter], guesses: [List<F64>]) -> List<List<F64>>
+    fails SetupError {
+  proved require are_sound(parameters)
+
+  claim if succeeds {
+    result.size == 1 + guesses.size
+      and identical(result[0], parameters.map(parameter => parameter.start))
+      and (every point in result { is_point_allowed(point, parameters) })
+      and every i, each in guesses {
+        is_usable(each, parameters) and stands_for(result[i + 1], each, parameters)
+      }
+  }
+
+  var points: List<List<F64>> = [parameters.map(parameter => parameter.start)]
+  spec start = points[0]
+  for index, values in guesses {
+    invariant points.size == index + 1 and identical(points[0], start)
+    invariant every point in points { is_point_allowed(point, parameters) }
+    invariant every i, each in guesses[..index] {
+      is_usable(each, parameters) and stands_for(points[i + 1], each, parameters)
+    }
+
+    points.push(point_for(values, parameters) catch fault { fail :bad_guess(index, fault) })
+  }
+
+  points
 }
 
 // Returns the point to evaluate, or none if the search has stopped. Asking again returns the same
@@ -205,11 +254,12 @@ pub fn Search.tell(edit self, score: F64) fails NotAsked {
 
   claim @state is not :asked(_)
   claim identical(@parameters, old @parameters) and identical(@options, old @options)
+  claim identical(@opening, old @opening)
 
   // Each simplex begins at the best point so far. Only with notches does one begin without a
   // restart.
   claim if succeeds and @descent is some(descent) and @best is some(best) {
-    if old @descent is some(before) and @restarts == old @restarts {
+    if not (old self).is_opening() and old @descent is some(before) and @restarts == old @restarts {
       identical(descent.origin, before.origin)
         or (varies_notches(@parameters) and identical(descent.origin, best.point))
     } else {
@@ -219,18 +269,21 @@ pub fn Search.tell(edit self, score: F64) fails NotAsked {
 
   // No more trials are spent on a simplex that has collapsed.
   claim if succeeds and @stop_reason() is none and @restarts == old @restarts {
-    not @is_collapsed()
+    @is_opening() or not @is_collapsed()
   }
+
+  // Neither a guess nor the first steps from one count as a restart.
+  claim if (old self).is_opening() { @restarts == old @restarts }
 
   // A score that's reported twice would otherwise be credited to a point that nobody tried.
   :asked(point) = @state else fail NotAsked {}
 
   latest = Trial(point, score)
   best = if @best is some(earlier) and not latest.beats(earlier) { earlier } else { latest }
-  if edit @descent is some(descent) {
-    descent.tell(latest)
-  } else if @evaluations + 1 == @opening.size {
+  if @evaluations + 1 == @opening.size {
     @descent = Descent.around(best, @parameters)
+  } else if edit @descent is some(descent) {
+    descent.tell(latest)
   }
 
   if edit @history is some(history) {
@@ -295,7 +348,9 @@ fn Search.advance(edit self, best: Trial, is_last: Bool) -> State {
     == old @restarts + if (old self).wants_restart(best) and can_restart { 1 } else { 0 }
 
   // It never carries on with a simplex that has collapsed.
-  claim if result is :ready(_) and (old self).is_collapsed() { @restarts > old @restarts }
+  claim if result is :ready(_) and (old self).is_collapsed() {
+    @restarts > old @restarts or @evaluations + 1 < @opening.size
+  }
 
   if @opening.get(@evaluations + 1) is some(next_guess) {
     return if is_last { :stopped(:out_of_evaluations) } else { :ready(next_guess) }
@@ -335,6 +390,10 @@ fn Search.reason_not_to_restart(self, best: Trial) -> Stop? {
 
 // What each reason promises. The claims use these terms, which are kept apart from the code above.
 spec fn Search.is_true_reason(self, reason: Stop, best: Trial) -> Bool {
+  if @is_opening() {
+    return reason == :out_of_evaluations and @evaluations == @options.max_evaluations
+  }
+
   match reason {
     :no_valid_score => @is_collapsed() and best.score is none
     :settled => @is_collapsed() and best.score is not none and @is_where_it_began(best)
@@ -344,6 +403,23 @@ spec fn Search.is_true_reason(self, reason: Stop, best: Trial) -> Bool {
     :overflowed => (@evaluations < @options.max_evaluations or varies_notches(@parameters))
       and @descent is some(descent)
       and descent.proposal() is none
+  }
+}
+
+// Whether the start or a guess is still to be tried.
+spec fn Search.is_opening(self) -> Bool { @evaluations < @opening.size }
+
+// After the start, the opening has a point for each guess. They're in order, unless repeats may
+// have been left out.
+internal spec fn Search.opens_with_guesses(self) -> Bool {
+  guesses = @options.guesses
+  if varies_notches(@parameters) {
+    @opening.size <= 1 + guesses.size and every each in guesses {
+      any point in @opening { stands_for(point, each, @parameters) }
+    }
+  } else {
+    @opening.size == 1 + guesses.size
+      and every i, each in guesses { stands_for(@opening[i + 1], each, @parameters) }
   }
 }
 
@@ -373,6 +449,7 @@ internal spec fn Search.has_scored(self, points: [List<F64>]) -> Bool {
 internal spec fn Search.keeps_notch_rules(self) -> Bool {
   history = @history else return true
   (every point: List<F64> { history.has(point) == was_tried(point, @reports) })
+    and are_distinct(@opening)
     and @never_repeats()
     and @has_looked_around()
 }

@@ -1,10 +1,23 @@
 // Rules about whole searches. This file is only here for its proofs, and users can't import it.
 import ./neldermead { Options, Outcome, Parameter, Search, minimise }
+import ./search/guess { stands_for }
 import ./search/parameter { is_neighbour, is_point_allowed, varies_notches }
 
 // The scores come from a list, so that these rules hold for any function, even one whose answers
-// change from call to call. Both versions note each point that they're asked to evaluate.
+// change from call to call. All three versions note each point that they're asked to evaluate.
 pub fn by_function(
+  parameters: [Parameter],
+  options: Options,
+  scores: [F64],
+  edit asked: List<List<F64>>,
+) -> Outcome {
+  claim same as by_run
+
+  minimise(parameters, point => evaluate(point, scores, edit asked), options)
+}
+
+// This links the other two, which the prover can't compare in one go.
+fn by_run(
   parameters: [Parameter],
   options: Options,
   scores: [F64],
@@ -12,7 +25,8 @@ pub fn by_function(
 ) -> Outcome {
   claim same as by_hand
 
-  minimise(parameters, point => evaluate(point, scores, edit asked), options)
+  var search = Search(parameters, options)
+  search.run(point => evaluate(point, scores, edit asked))
 }
 
 pub fn by_hand(
@@ -44,6 +58,20 @@ pub fn by_hand(
     }
   }
 
+  // Every guess is asked for, unless the evaluations run out.
+  claim if succeeds and (old asked).is_empty() and result.stop_reason != :out_of_evaluations {
+    every each in options.guesses {
+      any point in asked { stands_for(point, each, parameters) }
+    }
+  }
+
+  // Without notches, they follow the start in order.
+  claim if (old asked).is_empty() and not varies_notches(parameters) {
+    every i, each in options.guesses {
+      if i + 1 < asked.size { stands_for(asked[i + 1], each, parameters) }
+    }
+  }
+
   // A setup that's refused has had nothing tried.
   claim if fails { asked.size == old asked.size }
 
@@ -53,7 +81,7 @@ pub fn by_hand(
   var search = Search(parameters, options)
   while search.ask() is some(point) {
     decreases options.max_evaluations - search.evaluations
-    invariant search.keeps_notch_rules()
+    invariant search.keeps_notch_rules() and search.opens_with_guesses()
     invariant if (old asked).is_empty() { search.has_scored(asked) }
 
     search.tell(evaluate(point, scores, edit asked)) catch _ { never }

@@ -69,8 +69,42 @@ pub fn History.untried_neighbour(self, point: [F64], parameters: [Parameter]) ->
 
 // Leaves out each point that's the same as an earlier one.
 pub fn without_repeats(points: [List<F64>]) -> List<List<F64>> {
+  proved require every point in points {
+    every value in point { value.is_finite() }
+  }
+
+  claim are_distinct(result) and result.size <= points.size
+  claim every point in result {
+    any each in points { identical(each, point) }
+  }
+
+  claim every point in points {
+    any each in result { each == point }
+  }
+
+  claim if points.size > 0 { result.size > 0 and identical(result[0], points[0]) }
+
   var seen = Set<List<u64>>(), kept = List<List<F64>>()
-  for point in points {
+  for done, point in points {
+    invariant every key: List<u64> {
+      seen.has(key) == any each in kept { key_of(each) == key }
+    }
+
+    invariant are_distinct(kept) and kept.size <= done
+    invariant every other in kept {
+      any each in points { identical(each, other) }
+    }
+
+    invariant every other in points[..done] {
+      any each in kept { each == other }
+    }
+
+    invariant if done > 0 {
+      kept.size > 0 and identical(kept[0], points[0])
+    } else {
+      kept.size == 0
+    }
+
     if seen.add(key_of(point)) { kept.push(point) }
   }
 
@@ -91,5 +125,11 @@ pub spec fn History.has(self, point: List<F64>) -> Bool {
 pub spec fn History.has_neighbours_of(self, point: [F64], parameters: [Parameter]) -> Bool {
   every other: List<F64> {
     if is_neighbour(other, point, parameters) { @has(other) }
+  }
+}
+
+pub spec fn are_distinct(points: [List<F64>]) -> Bool {
+  every i, point in points {
+    every j in 0..i { points[j] != point }
   }
 }
