@@ -43,6 +43,37 @@ fn main() {
 }
 ```
 
+## Your own guesses first
+
+If you know some points that are worth a trial, give them as `guesses`, to `minimise` or to `Search`.
+You're asked for the start and then for each guess in order, and the search takes its first steps
+from the best of them.
+
+```stet
+import local/neldermead { Options, Parameter, minimise }
+
+// There's a shallow dip at 1, and a deeper one at 20.25.
+fn two_dips(at: [F64]) -> F64 { min((at[0] - 1.0).powi(2) + 1.0, (at[0] - 20.25).powi(2)) }
+
+fn main() {
+  x = Parameter { start: 0.0, step: 1.0 }
+  best = minimise([x], two_dips, Options { guesses: [[-10.0], [20.0], [30.0]] }).best
+
+  // This prints 20.25. Without the guesses, it would print 1.00.
+  if best.score is not none { Console.print(best.point[0].to_fixed(2)) }
+}
+```
+
+- A guess counts as an evaluation, and the answer is never worse than one that you've scored. Going
+  on from a guess isn't a restart.
+- A guess needs one finite value for each parameter, within the bounds. Otherwise the setup is refused
+  with `:bad_guess(index, fault)`, which says which guess it was, counting from 0, and why.
+- A notched value has to be one of the settings, which are counted from the start. If it's within a
+  millionth of a notch or one float of a setting, you're asked for that setting. So in tenths, 0.3
+  stands for 3 × 0.1.
+- A search that varies a notched parameter passes over a guess that repeats the start or an earlier
+  guess. Any other search asks for it again.
+
 ## Whole numbers, and dials with notches
 
 Give a parameter a `notch`, which is the distance between its settings, and you're only asked for
@@ -90,7 +121,7 @@ inside.
 | Call | What it does |
 |-|-|
 | `minimise(parameters, score_of, options)` | Runs a whole search, and returns `best`, `stop_reason`, `evaluations` and `restarts`. |
-| `Search(parameters, options)` | Starts a search. Like `minimise`, it fails with a `SetupError` for impossible bounds, a start outside them, an unusable step or notch, or bad options. |
+| `Search(parameters, options)` | Starts a search. Like `minimise`, it fails with a `SetupError` for impossible bounds, a start outside them, an unusable step or notch, bad options, or an unusable guess. |
 | `search.ask()` | Returns the next point, or none if the search has stopped. It returns the same point until that has a score. |
 | `search.tell(score)` | Scores that point. It fails with `NotAsked` if no point is waiting. |
 | `search.run(score_of)` | Asks and tells until the search stops. If `score_of` fails, the search keeps its best point and can be resumed. |
@@ -106,6 +137,7 @@ function with no minimum, such as -x², can end as `:settled` just before its sc
 | `tolerance` | 1e-6 | The simplex has collapsed when it's within this fraction of a step of its best point. It must be at least 0 and less than 1, though it only applies to smooth parameters. For slow or noisy trials, try 0.01 to 0.1. |
 | `max_evaluations` | 10,000 | The limit for the whole search, restarts included. |
 | `max_restarts` | 3 | How often a collapsed simplex may be rebuilt around the best point. |
+| `guesses` | `[]` | Points to try after the start, before the first steps. |
 
 The tolerance isn't in your own units, so divide by the step. For "within 5 rpm, with a step of 100",
 give 5 / 100, which is `Options { tolerance: 0.05 }`. If the step is more than half of the range
@@ -156,12 +188,17 @@ These hold for any setup and any scores.
   `:settled` or `:collapsed`, you've tried each neighbour that it found for the answer, and none was
   better. Finding the next setting up and down is only tested.
 - A search starts exactly when each start is finite and within its bounds, each step and notch that's
-  needed is usable, the tolerance is at least 0 and less than 1, and at least one evaluation is
-  allowed. So impossible bounds are always refused. Nothing is tried before a refusal.
+  needed is usable, the tolerance is at least 0 and less than 1, at least one evaluation is allowed,
+  and each guess is usable. So impossible bounds are always refused. Nothing is tried before a refusal.
 - A refusal blames the tolerance exactly when that's out of range and every parameter is sound.
+- A refusal blames a guess only when all else is sound, and names the first that can't be used. For a
+  notched value, that depends on finding the nearest setting, which is only tested.
+- You're asked for every guess, give or take the rounding to a setting, unless the search stops as
+  `:out_of_evaluations`. They follow the start in order, though that's only tested if a notched
+  parameter varies. The first simplex then begins at the best point so far, without a restart.
 - Once you've reported a score, the answer is a point that you were asked to try, with the score that
-  you gave it, and no valid score in any restart was lower. It's the earliest of those that tie, and
-  it's invalid only if they all were.
+  you gave it, and no valid score for a guess or in any restart was lower. It's the earliest of those
+  that tie, and it's invalid only if they all were.
 - `minimise` asks for the same points in the same order as a loop of `ask` and `tell`, and returns
   the same answer, stop reason and counts of evaluations and restarts.
 - A search ends, after at least one evaluation and at most `max_evaluations`.
@@ -201,6 +238,10 @@ rule above depends on one.
   bowls that are up to 1e40 steps away or whose steps are only a few floats long.
 - That a search without notches asks for the same points, and gives the same answer and stop reason,
   as before there were notches. That's checked on 500 recorded searches.
+- That a search without guesses goes as it did before there were guesses. That's checked on those 500,
+  and 500 more with notches.
+- That after the guesses, a search goes as one that started at the best of them would, on whole-number
+  guesses near the start. That any point which a search asks for is accepted as a guess.
 - That a search with notches finds the best setting of a bowl, goes long distances in few trials, ends
   promptly when it has nothing new to try, and is only out of evaluations if it had a new point.
 - That a step goes to the nearest setting, and that the tolerance doesn't affect a search whose
@@ -212,4 +253,4 @@ rule above depends on one.
 - That a tiny step is lengthened to between two and four floats, and a huge one is shortened to fit.
 - When the simplex counts as collapsed, and that a short search of ordinary numbers doesn't overflow.
 - That a run which is resumed after a failure ends as an unbroken one would.
-- The defaults, and which parameter and fault a refusal names.
+- The defaults, which parameter a refusal names, and which fault it gives for a parameter or a guess.
