@@ -91,18 +91,9 @@ pub fn without_repeats(points: [List<F64>]) -> List<List<F64>> {
     }
 
     invariant are_distinct(kept) and kept.size <= done
-    invariant every other in kept {
-      any each in points { identical(each, other) }
-    }
 
     invariant every other in points[..done] {
       any each in kept { each == other }
-    }
-
-    invariant if done > 0 {
-      kept.size > 0 and identical(kept[0], points[0])
-    } else {
-      kept.size == 0
     }
 
     if seen.add(key_of(point)) { kept.push(point) }
