@@ -347,6 +347,13 @@ fn Search.advance(edit self, best: Trial, is_last: Bool) -> State {
   claim @restarts
     == old @restarts + if (old self).wants_restart(best) and can_restart { 1 } else { 0 }
 
+  // Only a restart replaces the simplex, and it begins at the best point.
+  claim if @restarts == old @restarts {
+    identical(@descent, old @descent)
+  } else {
+    @descent is some(descent) and identical(descent.origin, best.point)
+  }
+
   // It never carries on with a simplex that has collapsed.
   claim if result is :ready(_) and (old self).is_collapsed() {
     @restarts > old @restarts or @evaluations + 1 < @opening.size
