@@ -178,7 +178,7 @@ since another version of this package may ask for different ones.
 
 ## What's proved
 
-These hold for any setup and any scores.
+These hold for any setup and any scores, within the limits under "Where the proofs stop".
 
 - Every point that you're asked to try is finite and within your bounds, and so is the answer. The
   first point is exactly the start, and asking again before you report a score changes nothing.
@@ -186,38 +186,44 @@ These hold for any setup and any scores.
   too many notches from the start for a float to count, about 1e308, any float counts as a setting.
 - A search that varies a notched parameter never has you score a point twice. If it stops as
   `:settled` or `:collapsed`, you've tried each neighbour that it found for the answer, and none was
-  better. Finding the next setting up and down is only tested.
+  better.
 - A search starts exactly when each start is finite and within its bounds, each step and notch that's
   needed is usable, the tolerance is at least 0 and less than 1, at least one evaluation is allowed,
   and each guess is usable. So impossible bounds are always refused. Nothing is tried before a refusal.
 - A refusal blames the tolerance exactly when that's out of range and every parameter is sound.
-- A refusal blames a guess only when all else is sound, and names the first that can't be used. For a
-  notched value, that depends on finding the nearest setting, which is only tested.
+- A refusal blames a guess only when all else is sound, and names the first that can't be used.
 - You're asked for every guess, give or take the rounding to a setting, unless the search stops as
-  `:out_of_evaluations`. They follow the start in order, though that's only tested if a notched
-  parameter varies. The first simplex then begins at the best point so far, without a restart.
+  `:out_of_evaluations`. The first simplex then begins at the best point so far, without a restart.
+- The guesses come straight after the start, in order. In a search that varies a notched parameter,
+  their order is tested and not proved.
 - Once you've reported a score, the answer is a point that you were asked to try, with the score that
-  you gave it, and no valid score for a guess or in any restart was lower. It's the earliest of those
-  that tie, and it's invalid only if they all were.
+  you gave it. No valid score in the whole search was lower, guesses and restarts included. It's the
+  earliest of those that tie, and its score is invalid only if every score was.
 - `minimise` asks for the same points in the same order as a loop of `ask` and `tell`, and returns
   the same answer, stop reason and counts of evaluations and restarts.
 - A search ends, after at least one evaluation and at most `max_evaluations`.
-- When the simplex collapses, the search stops or restarts around the best point. It restarts exactly
-  when that point has a valid score and isn't near where the simplex began, and both a restart and an
-  evaluation are left. A smooth parameter is near if it's within the tolerance or at a neighbouring
-  float, and a notched one if it's at the same setting. A search that varies a notched parameter may
-  also restart with no evaluation left, and may begin a simplex at the best point without a restart.
-- The stop reason agrees with that, even on the last evaluation allowed. In particular, `:settled`
-  means that every parameter is near where the last simplex began.
+- When the simplex collapses, the search restarts around the best point if that has a valid score,
+  isn't near where the simplex began, and both a restart and an evaluation are left. Otherwise it
+  stops, though a search that varies a notched parameter may restart with no evaluation left.
+  "Near" means that each smooth parameter is within the tolerance or one float, and each notched one
+  is at the same setting.
+- The stop reason is true, even on the last evaluation allowed. `:settled` means that the answer is
+  near where the last simplex began, if there was anything to vary. `:collapsed` means that it isn't,
+  and no restart was left. `:out_of_evaluations` means that every evaluation was used, and
+  `:no_valid_score` that every score was invalid.
 - If the function passed to `run` fails, that call isn't counted and the search hasn't stopped.
 - No call panics, unless the function that you passed does, or memory runs out.
 
 ### Where the proofs stop
 
-- They take the code's word that the simplex has collapsed, or has overflowed.
+- Finding the settings around a value is only tested. So it isn't proved that a guess at a setting
+  counts as usable, or that the search finds every neighbour of its answer.
+- The proofs take the code's word that the simplex has collapsed, or has overflowed.
   Detecting those is only tested.
 - They say where a new simplex begins, but not that it takes real steps from there. So it's only
   tested that a `:settled` search has looked around its answer.
+- A search that varies a notched parameter may begin a new simplex at its best point without counting
+  a restart. The proofs don't say when.
 - The rule for when to restart is proved of the one function that decides it. Nothing proves that
   other code doesn't add a restart.
 - What's said of `minimise` and `run` is proved for a function that returns any sequence of scores
