@@ -1,5 +1,73 @@
 # Reviews
 
+## 2027-01-06, at 72fe2d2 (a second review of the same code)
+
+**Two bugs found,** both in searches that mix notched and smooth parameters. Each wastes trials, and
+the first also misses the minimum. Unless it's said otherwise, a parameter here is smooth, with start
+0, step 1 and no bounds, and the options have their defaults.
+
+### Bug 1: with one notched parameter and two smooth ones, a search can crawl until its trials are gone
+- **Input:** n has bounds 0 and 10 and a notch of 1, and x and y are smooth. The score is the bowl
+  n² + (x / 1,000,000 − 1)² + (y − 2.5)².
+- **Right answer:** `:settled` at (0, 1,000,000, 2.5), in about a thousand trials or fewer. README.md
+  says that with notches "a simplex that only crawls is replaced by a larger one", and that a search
+  "finds the best setting of a bowl" and "goes long distances in few trials". The same search takes 970
+  trials without the notch, and 402 with n fixed.
+- **What it did:** `:out_of_evaluations` after 10,000 trials, at (0, 7086.68, 2.501) with a score of
+  0.986, where the minimum is 0. x gains a steady 700 or so in each thousand trials. With a higher
+  limit, it takes 732,517.
+- **How often:** I varied n's start, step and best setting, and the weight of x's term, for 1,089 bowls
+  at each distance. It missed the minimum of 61 with x 10,000 steps away, 251 at 100,000, and 303 at a
+  million. Without the notch, it missed none. A nearer example is
+  (n − 5)² + (x / 10,000 − 1)² + (y − 2.5)², which runs out at x = 7521.6, at a tolerance of 0.01 too.
+
+### Bug 2: beside a notched parameter, a smooth one can be refined to 1e-150, whatever the tolerance
+- **Input:** n has start 7, bounds 0 and 10 and a notch of 1, and x has start 5. The score is
+  (n − 10)² + x², and the tolerance is 0.1, which README.md suggests for slow trials.
+- **Right answer:** `:settled` at (10, 0) in some dozens of trials. README.md says that the tolerance
+  applies to smooth parameters, so x is only wanted to within 0.1. It takes 75 trials without the
+  notch, and 40 if x starts at 4.
+- **What it did:** it finds (10, 0) on trial 8, but takes 1,091. From trial 12, it asks for n = 10 with
+  x = ±1, ±1/2, ±1/4 and so on, and trial 1,000 is x = 2e-149. The count is the same at a tolerance of
+  1e-6. With a limit of 1,000, it says `:out_of_evaluations`. Scored by |n − 10| + |x|, it takes 2,162.
+- **How often:** 87 of 6,000 such bowls and funnels took over 1,000 trials, where the median was 38.
+  They had whole starts and steps, and a perfect score of 0 at x = 0. With the minimum at a random
+  place, none took more than 218.
+
+### What I tried
+All of it ran through a separate project that imports the package.
+- 144,000 bowls with a known answer on or near a bound, in units from 1e-6 to 1e6, with steps up to
+  100,000 times too long or too short. Then grids of round numbers around the slow ones.
+- 20,000 setups, each run again with one thing changed: the scale of the scores, the units, an extra
+  held parameter, no restarts, or a lower limit. The points agreed, except that at a tolerance of 0
+  the units changed 39 searches. I also checked the first steps from the best guess with notches, and
+  gave each search its own points back as guesses.
+- Rules 10 and 12 of NOTES.md, against the package as it was before notches and before guesses. The
+  points and outcomes of 20,000 searches agreed with each.
+- A million guesses with notches (1.7 s), and up to 20 short dials with noisy or ever better scores
+  and a billion restarts allowed (no `tell` took over 2 ms). Bounds at the largest float, a whole
+  number near 2^53, and starts beside or inside a region of invalid scores.
+
+### For the owner to decide
+These follow the written rules, but could hurt a user. The earlier review's seven are still open.
+1. **Two smooth parameters can crawl too.** Give x a step of 2, and score
+   (x − 9)² + (y / 10,000 − 1)². It's out of evaluations at (9.5, 2498), and needs 40,265 trials. With a
+   step of 1 it needs 335. This happened on 5% to 11% of such bowls that were 10,000 or more steps away,
+   and on none with three parameters. SPEC.md allows a stall, and rule 10 forbids changing these
+   points. Should README.md, which mentions bowls "up to 1e40 steps away", warn of it?
+2. **A tolerance of 0 can ask for one point thousands of times.** With start 1, step 4, a lower bound
+   of 0 and a score that's always 1, it takes 3,230 trials, and 3,068 of them are exactly the start.
+   From a start of 2 it takes 164.
+3. **A dial in tenths may have no exact zero.** With start 0.3, a step and notch of 0.1, and bounds −1
+   and 1, the guess 0 is asked for as −5.6e-17. A function for which 0 means "off" never sees it, and
+   one that takes a square root gets a negative number.
+4. **With notches, a step can repeat a guess but for rounding.** Give x a step of −8 and bounds 0 and
+   10, give n a notch of 1, and score −x. After the guesses (1.5, 0) and (6.5, 0), the next point is
+   (1.4999999999999996, 0). That's a new point by rule 8, but the same physical trial.
+5. **A smooth parameter that has to follow a notched one can leave both at the start.** With n in
+   whole numbers from 0 to 10, (n − 7)² + 100(x − n)² is `:settled` at (0, 0) with 49, and (7, 7)
+   scores 0. README.md warns of parameters that only help together.
+
 ## 2027-01-06, at 28dc247 (after guesses were added)
 
 **No bug found.**
