@@ -1,10 +1,7 @@
 # Notes
 
 ## Open questions
-- Should a guess that's between two settings be moved to the nearer one? For now it's refused, as a
-  start outside its bounds is, unless it's within a millionth of a notch, or one float, of a setting.
-- Should a guess that repeats the start or an earlier guess be refused? For now it's accepted. A search
-  that varies a notched parameter passes over it, to keep rule 8, and any other asks for it again.
+None.
 
 ## Rules that must always hold
 1. I'm never asked to try a point outside my bounds, or one that isn't made of finite numbers.

@@ -70,9 +70,9 @@ fn main() {
   with `:bad_guess(index, fault)`, which says which guess it was, counting from 0, and why.
 - A notched value has to be one of the settings, which are counted from the start. If it's within a
   millionth of a notch or one float of a setting, you're asked for that setting. So in tenths, 0.3
-  stands for 3 × 0.1.
-- A search that varies a notched parameter passes over a guess that repeats the start or an earlier
-  guess. Any other search asks for it again.
+  stands for 3 × 0.1. A guess between two settings is refused.
+- A guess may repeat the start or an earlier guess. A search that varies a notched parameter passes
+  over it, and any other search asks for it again.
 
 ## Whole numbers, and dials with notches
 
