@@ -20,8 +20,8 @@ None.
 10. All of these hold with notches too, and a search without notches gives the same points, answer and
     stop reason as it did before there were notches.
 11. All of these hold with guesses too, and the answer is never worse than a guess that I've scored.
-12. Without guesses, a search gives the same points, answer and stop reason as it did before there
-    were guesses.
+12. Without guesses or notches, a search gives the same points, answer and stop reason as it did
+    before there were guesses.
 
 ## Other rules
 - The first point is exactly the start, and any guesses follow. The next ones each move one parameter

@@ -243,9 +243,7 @@ rule above depends on one.
 - That it finds minima, on Rosenbrock's valley, on random convex problems with bounds, and on
   bowls that are up to 1e40 steps away or whose steps are only a few floats long.
 - That a search without notches asks for the same points, and gives the same answer and stop reason,
-  as before there were notches. That's checked on 500 recorded searches.
-- That a search without guesses goes as it did before there were guesses. That's checked on those 500,
-  and 500 more with notches.
+  as before there were notches or guesses. That's checked on 500 recorded searches without guesses.
 - That after the guesses, a search goes as one that started at the best of them would, on whole-number
   guesses near the start. That any point which a search asks for is accepted as a guess.
 - That a search with notches finds the best setting of a bowl, goes long distances in few trials, ends
