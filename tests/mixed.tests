@@ -1,5 +1,7 @@
 // A search that mixes notched and smooth parameters doesn't waste its trials.
-import neldermead { Options, Parameter }
+import random
+
+import neldermead { Options, Parameter, minimise }
 import ./recording { record }
 
 const count = Parameter { start: 0.0, step: 1.0, low: 0.0, high: 10.0, notch: 1.0 }
@@ -22,4 +24,58 @@ test "it goes 10,000 steps, at a tight tolerance or a loose one" {
   best = run.outcome.best.point
   expect run.outcome.stop_reason == :settled and run.points.size <= 2000
   expect best[0] == 5.0 and best[1].is_near(1e4, 1.0)
+}
+
+test "it finds the bottom of a long bowl, whatever the count's start, step and best setting" {
+  set_time_limit(120s)
+  first = Parameter { ..count, start: F64(each(0..=10)), step: F64(each(1..=3)) }
+  best_count = F64(each(0..=10))
+  distance = each(1e4, 1e6)
+  run = record([first, free, free], at => long_bowl(at, best_count, distance))
+  expect run.outcome.stop_reason == :settled and run.points.size <= 2000
+  expect run.outcome.best.score is some(score) and score < 1e-9
+}
+
+// One parameter's part of a score, which is 0 at `bottom`, and 1 at `width` from there.
+data Term { parameter: Parameter, bottom: F64, width: F64 }
+
+// A power of 2 makes a bowl, and a power of 1 makes a funnel.
+fn total(terms: [Term], power: Int, at: [F64]) -> F64 {
+  var sum = 0.0
+  for i, term in terms {
+    sum += ((at[i] - term.bottom) / term.width).abs().powi(power)
+  }
+
+  sum
+}
+
+// The numbers are round, since those are the ones that lead a simplex into a cycle of moves.
+test "it doesn't crawl to the bottom of any bowl or funnel" (seed: u16) {
+  set_time_limit(120s)
+  var rng = random.new(seed)
+  for _ in 0..5 {
+    smooth_count = 1 + rng.below(3)
+    var terms = List.filled_by(smooth_count + 1 + rng.below(2), i => {
+      distance = [10.0, 10.0, 1e4, 1e6][rng.below(4)]
+      reach = [2.0 * distance, F64.infinity()][rng.below(2)]
+      parameter = Parameter {
+        start: F64(rng.below(6)),
+        step: [0.5, 1.0, 2.0, -3.0][rng.below(4)],
+        low: -reach,
+        high: reach,
+        notch: if i < smooth_count { none } else { 1.0 },
+      }
+
+      bottom = distance * [-1.0, 0.0, 0.5, 1.0][rng.below(4)]
+      Term { parameter, bottom, width: [1.0, distance][rng.below(2)] }
+    })
+
+    rng.shuffle(edit terms)
+
+    // In a funnel of three smooth parameters, the method can stall, with or without notches.
+    power = if smooth_count == 3 { 2 } else { 1 + rng.below(2) }
+    outcome = minimise(terms.map(term => term.parameter), at => total(terms, power, at))
+    expect outcome.stop_reason == :settled and outcome.evaluations <= 250 * terms.size.pow(2)
+    expect outcome.best.score is some(score) and score < F64.powi(1e-5, power)
+  }
 }
