@@ -22,6 +22,8 @@ None.
 11. All of these hold with guesses too, and the answer is never worse than a guess that I've scored.
 12. Without guesses or notches, a search gives the same points, answer and stop reason as it did
     before there were guesses.
+13. A search that mixes notched and smooth parameters doesn't spend my trials crawling towards the
+    bottom of a plain bowl.
 
 ## Other rules
 - The first point is exactly the start, and any guesses follow. The next ones each move one parameter

@@ -31,6 +31,8 @@ pub type Descent {
   pub readonly origin: List<F64>,
   dimensions: List<Dimension>,
   simplex: Simplex,
+  // The simplex began more than one step wide.
+  is_enlarged: Bool,
   // The simplex keeps moving among points that were already tried, so it counts as collapsed.
   is_spent: Bool = false,
   probe: Probe? = none,
@@ -40,6 +42,7 @@ pub type Descent {
   claim @simplex.proposal.size == @dimensions.size and @marks.size == @dimensions.size
   claim are_sound(@parameters) and is_point_allowed(@origin, @parameters)
   claim any parameter in @parameters { not is_held(parameter) }
+  claim @dimensions.size > 0 and every each in @dimensions { not is_held(each.axis.parameter) }
   claim if @probe is some(probe) {
     is_point_allowed(probe.point, @parameters) and probe.from.size == @parameters.size
   }
@@ -61,7 +64,9 @@ pub fn Descent.around(
   claim match result {
     some(descent) =>
       identical(descent.origin, origin.point) and identical(descent.parameters, parameters)
-    none => holds_notches or every parameter in parameters { is_held(parameter) }
+    none => every parameter in parameters {
+      is_held(parameter) or (holds_notches and parameter.notch is not none)
+    }
   }
 
   var dimensions = List<Dimension>()
@@ -83,7 +88,7 @@ pub fn Descent.around(
 
   simplex = Simplex(Vertex { position: first, cost: origin.cost() }, corners)
   marks = first.map(coordinate => Mark { coordinate, width: 0.0 })
-  Descent { parameters, origin: origin.point, dimensions, simplex, marks }
+  Descent { parameters, origin: origin.point, dimensions, simplex, is_enlarged: steps > 1.0, marks }
 }
 
 // Returns the point to evaluate next, or none if the arithmetic has overflowed.
@@ -130,7 +135,7 @@ pub fn Descent.find_untried(edit self, history: History, best: Trial, tolerance:
       return
     }
 
-    @carry_on_from(best)
+    @carry_on_from(best, holds_notches: false)
   }
 
   @skip_tried(history, best, tolerance)
@@ -140,7 +145,9 @@ pub fn Descent.find_untried(edit self, history: History, best: Trial, tolerance:
     return
   }
 
-  if not @moves_notches() { return }
+  // The last simplex moves the smooth parameters alone, and begins one step wide. A larger one can
+  // step over a curved valley and collapse back to where it began, which would pass for settled.
+  if not (@moves_notches() or @is_enlarged) { return }
   self = Descent.around(best, @parameters, holds_notches: true) else return
   @skip_tried(history, best, tolerance)
 }
@@ -164,8 +171,9 @@ fn Descent.twice_as_far(self, from: [F64], to: [F64]) -> List<F64>? {
 
 // Starts a new simplex, which is larger the further the last one got. One that's only a few notches
 // wide tends to collapse before it can grow, and a string of those would walk notch by notch.
-fn Descent.carry_on_from(edit self, best: Trial) {
+fn Descent.carry_on_from(edit self, best: Trial, holds_notches: Bool) {
   proved require is_point_allowed(best.point, @parameters)
+  proved require if holds_notches { not @moves_notches() }
 
   claim identical(@parameters, old @parameters) and identical(@origin, best.point)
   claim @probe is none
@@ -178,7 +186,7 @@ fn Descent.carry_on_from(edit self, best: Trial) {
     }
   }
 
-  self = Descent.around(best, @parameters, steps: steps) else never
+  self = Descent.around(best, @parameters, holds_notches, steps) else never
 }
 
 // Gives the simplex the scores that are already known, for as long as it proposes those points.
@@ -219,7 +227,8 @@ fn Descent.enlarge_if_crawling(edit self, best: Trial) {
     if not (mark.width / 4.0 <= width <= mark.width * 4.0) {
       @marks[i] = Mark { coordinate: position[i], width }
     } else if not is_within(position[i], mark.coordinate, 16.0 * mark.width) {
-      return @carry_on_from(best)
+      // If the notches were set free again, the smooth simplex would then start over at one step.
+      return @carry_on_from(best, holds_notches: not @moves_notches())
     }
   }
 }

@@ -36,6 +36,22 @@ test "it finds the bottom of a long bowl, whatever the count's start, step and b
   expect run.outcome.best.score is some(score) and score < 1e-9
 }
 
+// A simplex often crawls along Rosenbrock's valley, and is replaced by a larger one.
+test "it hasn't settled until it has tried one step from the answer in each smooth parameter" {
+  x = Parameter { ..free, start: F64(each(-8..=8)) }
+  y = Parameter { ..free, start: F64(each(-8..=8)) }
+  run = record(
+    [count, x, y],
+    at => at[0].powi(2) + 100.0 * (at[2] - at[1].powi(2)).powi(2) + (1.0 - at[1]).powi(2),
+    Options { tolerance: 0.01, max_restarts: 100 },
+  )
+
+  expect run.outcome.stop_reason == :settled
+  var stepped = run.outcome.best.point
+  stepped[each(1, 2)] += 1.0
+  expect run.points.any(point => [0, 1, 2].all(i => point[i].is_near(stepped[i], 0.01)))
+}
+
 // One parameter's part of a score, which is 0 at `bottom`, and 1 at `width` from there.
 data Term { parameter: Parameter, bottom: F64, width: F64 }
 
