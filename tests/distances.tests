@@ -113,3 +113,15 @@ test "it follows a better neighbour a long way, as far as the last setting" {
   expect run.outcome.best.point == [end, 0.0, 0.0] and run.points.size <= 1200
   expect not run.has_repeats()
 }
+
+// The simplex grows into a needle along the diagonal, and then moves sideways a notch at a time.
+test "a long, thin simplex doesn't creep sideways" {
+  run = record(
+    [whole, Parameter { start: 2.0, step: 1.0 }],
+    at => (at[0] - 1e5).abs() + (at[1] - 5e4).abs(),
+  )
+
+  best = run.outcome.best.point
+  expect run.outcome.stop_reason == :settled and run.points.size <= 800
+  expect best[0] == 1e5 and best[1].is_near(5e4, 0.001)
+}
