@@ -125,3 +125,14 @@ test "a long, thin simplex doesn't creep sideways" {
   expect run.outcome.stop_reason == :settled and run.points.size <= 800
   expect best[0] == 1e5 and best[1].is_near(5e4, 0.001)
 }
+
+// With equal slopes, a diagonal is level once one parameter has passed its best.
+test "it doesn't crawl in a funnel of equal slopes, wherever it starts and the bottom is" {
+  set_time_limit(120s)
+  first = Parameter { ..whole, start: F64(each(0..4)) }
+  second = Parameter { ..whole, start: F64(each(0..4)), notch: each(none, 1.0) }
+  bottom = [each(-1e6, 5e5, 1e6), each(-1e6, 5e5, 1e6)]
+  run = record([first, second], at => (at[0] - bottom[0]).abs() + (at[1] - bottom[1]).abs())
+  expect run.outcome.stop_reason == :settled and run.points.size <= 800
+  expect run.outcome.best.score is some(score) and score < 1e-5
+}
