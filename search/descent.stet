@@ -38,6 +38,8 @@ pub type Descent {
   probe: Probe? = none,
   // There's one for each dimension.
   marks: List<Mark>,
+  // How many moves the simplex has made since any mark was set.
+  steady_moves: Size = 0,
 }
   claim @simplex.proposal.size == @dimensions.size and @marks.size == @dimensions.size
   claim are_sound(@parameters) and is_point_allowed(@origin, @parameters)
@@ -213,7 +215,8 @@ fn Descent.skip_tried(edit self, history: History, best: Trial, tolerance: F64) 
 }
 
 // In a narrow valley, rounding can spoil every expansion of a simplex, which then travels many
-// times its own width without growing or collapsing. The limits here were found by experiment.
+// times its own width without growing or collapsing. A long, thin one can creep sideways without
+// getting that far, so its moves are counted too. The limits here were found by experiment.
 fn Descent.enlarge_if_crawling(edit self, best: Trial) {
   proved require is_point_allowed(best.point, @parameters)
 
@@ -221,12 +224,17 @@ fn Descent.enlarge_if_crawling(edit self, best: Trial) {
   claim identical(@origin, old @origin) or identical(@origin, best.point)
 
   position = @simplex.best_position() else return
+  is_overdue = @steady_moves >= 32 * (@dimensions.size + 1)
+  if not is_overdue { @steady_moves += 1 }
+
+  widths_allowed = if is_overdue { 0.0 } else { 16.0 }
   for i, dimension in @dimensions {
     width = max(@simplex.width(i), dimension.axis.parameter.notch else 0.0)
     mark = @marks[i]
     if not (mark.width / 4.0 <= width <= mark.width * 4.0) {
       @marks[i] = Mark { coordinate: position[i], width }
-    } else if not is_within(position[i], mark.coordinate, 16.0 * mark.width) {
+      @steady_moves = 0
+    } else if not is_within(position[i], mark.coordinate, widths_allowed * mark.width) {
       // If the notches were set free again, the smooth simplex would then start over at one step.
       return @carry_on_from(best, holds_notches: not @moves_notches())
     }
