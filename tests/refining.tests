@@ -1,6 +1,8 @@
 // A search that mixes notched and smooth parameters doesn't refine far past its tolerance. Each
 // minimum here is at 0, where floats are so fine that a simplex could be halved a thousand times.
-import neldermead { Options, Parameter }
+import random
+
+import neldermead { Options, Parameter, minimise }
 import ./recording { record }
 
 const count = Parameter { start: 0.0, step: 1.0, low: 0.0, high: 10.0, notch: 1.0 }
@@ -19,4 +21,50 @@ test "it stops soon after it finds the bottom, when the count's best setting is 
   best = run.outcome.best.point
   expect run.outcome.stop_reason == :settled and run.points.size <= trials
   expect best[0] == 10.0 and best[1].is_near(0.0, distance)
+}
+
+test "it stops soon, wherever it starts and whichever setting is best" {
+  set_time_limit(120s)
+  (tolerance, distance, trials) = each((0.1, 0.1, 250), (1e-6, 0.001, 600))
+  power = each(2, 1)
+  first = Parameter { ..count, start: F64(each(0..=10)) }
+  for start in 1..=10 {
+    for best_count in 0..=10 {
+      parameters = [first, Parameter { ..free, start: F64(start) }]
+      run = record(parameters, at => dip(at, F64(best_count), power), Options { tolerance })
+      best = run.outcome.best.point
+      expect run.outcome.stop_reason == :settled and run.points.size <= trials
+      expect best[0] == F64(best_count) and best[1].is_near(0.0, distance)
+    }
+  }
+}
+
+// A simplex stays wide in any parameter whose values tie: at a bound, on either side of the bottom,
+// or because the parameter has no effect.
+test "it doesn't keep refining one parameter while the scores tie in another" (seed: u16) {
+  set_time_limit(120s)
+  var rng = random.new(seed)
+  for _ in 0..10 {
+    kinds = [free, count] + List.filled_by(rng.below(2), _ => [free, count][rng.below(2)])
+    parameters = kinds.map(kind => {
+      Parameter { ..kind, start: F64(rng.below(11)), step: [0.5, 1.0, 2.0, -3.0][rng.below(4)] }
+    })
+
+    bottoms = kinds.map(kind => if kind == free { 0.0 } else { 0.5 * F64(rng.below(21)) })
+    weights = List.filled_by(kinds.size, i => if i > 0 and rng.below(4) == 0 { 0.0 } else { 1.0 })
+    power = 1 + rng.below(2)
+    tolerance = [0.1, 0.01, 1e-6][rng.below(3)]
+    outcome = minimise(
+      parameters,
+      point => {
+        var total = 0.0
+        for i, bottom in bottoms { total += weights[i] * (point[i] - bottom).abs().powi(power) }
+        total
+      },
+      Options { tolerance },
+    )
+
+    expect outcome.stop_reason is :settled | :collapsed and outcome.evaluations <= 300 * kinds.size
+    expect outcome.best.point[0].is_near(0.0, max(10.0 * tolerance, 0.001))
+  }
 }
