@@ -23,7 +23,7 @@ None.
 12. Without guesses or notches, a search gives the same points, answer and stop reason as it did
     before there were guesses.
 13. A search that mixes notched and smooth parameters doesn't spend my trials crawling towards the
-    bottom of a plain bowl.
+    bottom of a plain bowl, or refining far past my tolerance.
 
 ## Other rules
 - The first point is exactly the start, and any guesses follow. The next ones each move one parameter
@@ -58,6 +58,8 @@ None.
 - A restart that needs no new point is played out and counted, even after the last evaluation allowed.
 - Far from the start, settings that round to the same number count as one, and a neighbour is the
   next one that differs.
+- A simplex stops moving a smooth parameter once it's within a thousandth of the tolerance there, or
+  a millionth if it only moves smooth ones. The next simplex moves it again.
 
 ### With guesses
 - The first guess that can't be used is reported: for its number of values, or else for its first

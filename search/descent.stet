@@ -204,6 +204,7 @@ fn Descent.skip_tried(edit self, history: History, best: Trial, tolerance: F64) 
   for _ in 0..most_halvings {
     for _ in 0..@dimensions.size + 2 {
       @enlarge_if_crawling(best)
+      @stop_refining(tolerance)
       if @has_collapsed(tolerance) { return }
       point = @proposal() else return
       cost = history.cost_of(point) else return
@@ -238,6 +239,18 @@ fn Descent.enlarge_if_crawling(edit self, best: Trial) {
       // If the notches were set free again, the smooth simplex would then start over at one step.
       return @carry_on_from(best, holds_notches: not @moves_notches())
     }
+  }
+}
+
+// Where the scores tie in one parameter, the simplex can stay wide in that one, and be halved in
+// another until the floats run out. So it stops moving a smooth one that's well past the tolerance.
+// It can't stop at the tolerance, since it has to be much thinner than that to follow a narrow
+// valley. The margins were found by experiment, and the last simplex's decides the answer.
+fn Descent.stop_refining(edit self, tolerance: F64) {
+  margin = if @moves_notches() { 1e-3 } else { 1e-6 }
+  for i, dimension in @dimensions {
+    if dimension.axis.parameter.notch is not none { continue }
+    if @simplex.width(i) < margin * tolerance * dimension.axis.scale { @simplex.flatten(i) }
   }
 }
 

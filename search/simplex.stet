@@ -80,6 +80,20 @@ pub fn Simplex.width(self, dimension: Size) -> F64 {
   width
 }
 
+// Gives every vertex the best one's coordinate in one dimension, which no later move then changes.
+// They keep their costs, so the simplex should already be thin that way. This does nothing while a
+// move is under way.
+pub fn Simplex.flatten(edit self, dimension: Size) {
+  proved require dimension < @proposal.size
+
+  claim @proposal.size == old @proposal.size
+
+  if @move is not :reflect { return }
+  best = @vertices[0].position[dimension]
+  for edit vertex in @vertices { vertex.position[dimension] = best }
+  @proposal[dimension] = best
+}
+
 // Whether no move is under way, and in each dimension, every vertex is within that dimension's
 // distance of the best one.
 pub fn Simplex.has_collapsed(self, distances: [F64]) -> Bool {

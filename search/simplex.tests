@@ -21,6 +21,23 @@ test "its width in each dimension is measured from the best vertex" {
   expect simplex.width(0) == 6.0 and simplex.width(1) == 8.0
 }
 
+test "once it's flattened in a dimension, it only moves in the others" {
+  var simplex = triangle_after([])
+  simplex.flatten(1)
+  expect simplex.proposal == [4.0, 0.0]
+  for _ in 0..3 {
+    simplex.tell(each(0.5, 1.5, 2.5, 9.0))
+    expect simplex.proposal[1] == 0.0 and simplex.width(1) == 0.0
+  }
+}
+
+test "it isn't flattened in the middle of a move" {
+  var simplex = triangle_after([each(0.5, 2.5, 9.0)])
+  proposal = simplex.proposal
+  simplex.flatten(1)
+  expect simplex.proposal == proposal and simplex.width(1) == 4.0
+}
+
 test "a failed contraction shrinks the simplex toward its best vertex" {
   expect triangle_after([each(2.5, 9.0), 3.0]).proposal == [2.0, 0.0]
   expect triangle_after([each(2.5, 9.0), 3.0, 0.0]).proposal == [0.0, 2.0]

@@ -64,7 +64,21 @@ test "it doesn't keep refining one parameter while the scores tie in another" (s
       Options { tolerance },
     )
 
+    // A smooth parameter with no effect can drift, and so use up the restarts.
     expect outcome.stop_reason is :settled | :collapsed and outcome.evaluations <= 300 * kinds.size
     expect outcome.best.point[0].is_near(0.0, max(10.0 * tolerance, 0.001))
   }
+}
+
+// x's step is 100,000 times too long, so the valley is far narrower than the tolerance.
+test "it still follows a narrow valley between two smooth parameters" {
+  run = record(
+    [count, free, free],
+    at => {
+      at[0].powi(2) + 100.0 * (1e5 * at[1] - at[2]).powi(2) + (at[2] - 8.0).powi(2)
+    },
+    Options { tolerance: 0.01 },
+  )
+
+  expect run.outcome.stop_reason == :settled and run.outcome.best.point[2].is_near(8.0, 0.1)
 }
