@@ -1,0 +1,38 @@
+// Rounding doesn't cost a dial its zero.
+import neldermead { Options, Parameter, Search }
+import ./recording { record }
+
+const tenths = Parameter { start: 0.3, step: 0.1, low: -1.0, high: 1.0, notch: 0.1 }
+
+// This tells 0 from -0, which `==` doesn't.
+fn is_zero(value: F64) -> Bool { value.bits() == 0 }
+
+test "a dial in tenths settles at exactly 0, where anything less is invalid" {
+  outcome = record([Parameter { ..tenths, start: each(0.3, 0.6, 0.7) }], at => at[0].sqrt()).outcome
+  expect outcome.stop_reason == :settled and outcome.best.score == 0.0
+  expect is_zero(outcome.best.point[0])
+}
+
+test "it reaches exactly 0 from below" {
+  run = record([Parameter { ..tenths, start: -0.3 }], at => at[0].abs())
+  expect is_zero(run.outcome.best.point[0])
+}
+
+test "a guess of 0 is asked for as exactly 0" {
+  run = record([tenths], at => at[0].sqrt(), Options { guesses: [[each(0.0, -0.0)]] })
+  expect is_zero(run.points[1][0])
+}
+
+test "a bound or a start that's nearly 0 stays as it was given" {
+  parameter = each(Parameter { ..tenths, low: 1e-9 }, Parameter { ..tenths, start: 1e-9 })
+  run = record([parameter], at => at[0].abs())
+  expect run.outcome.best.point == [1e-9] and not run.points.has([0.0])
+}
+
+test "0 isn't a setting of a dial that steps over it" {
+  options = Options { guesses: [[0.0]] }
+  expect Search([Parameter { ..tenths, start: 0.35 }], options) fails :bad_guess(
+    0,
+    :not_a_setting(0),
+  )
+}
