@@ -9,6 +9,11 @@ pub data Dial { start: F64, notch: F64, low: F64, high: F64 }
 pub fn Dial.setting(self, count: F64) -> F64? {
   claim identical(result, @setting_by_rule(count))
 
+  // No setting is nearly 0, or -0, unless the caller gave it as the start or a bound.
+  claim if result is some(value) and value.is_near(0.0, @notch / 1e6) {
+    [0.0, @start, @low, @high].any(each => identical(value, each))
+  }
+
   if count == 0.0 { return @start }
 
   // The product can overflow where the sum wouldn't.

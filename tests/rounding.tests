@@ -1,4 +1,6 @@
 // Rounding doesn't cost a dial its zero.
+import random
+
 import neldermead { Options, Parameter, Search }
 import ./recording { record }
 
@@ -35,4 +37,15 @@ test "0 isn't a setting of a dial that steps over it" {
     0,
     :not_a_setting(0),
   )
+}
+
+test "any decimal dial of up to nine digits that passes through 0 has it exactly" (seed: u16) {
+  var rng = random.new(seed)
+  unit = [10.0, 100.0, 1e6][rng.below(3)]
+  units = [1, 2, 3, 7, 25][rng.below(5)]
+  count = (1 + rng.below([20, 39_999_999][rng.below(2)])) * [1, -1][rng.below(2)]
+  notch = F64(units) / unit
+  dial = Parameter { start: F64(count * units) / unit, step: notch, notch }
+  guesses: List<List<F64>> = each([], [[0.0]])
+  expect is_zero(record([dial], at => at[0].abs(), Options { guesses }).outcome.best.point[0])
 }
