@@ -24,6 +24,8 @@ None.
     before there were guesses.
 13. A search that mixes notched and smooth parameters doesn't spend my trials crawling towards the
     bottom of a plain bowl, or refining far past my tolerance.
+14. A dial that passes within a millionth of a notch of zero has exactly 0 as that setting, unless the
+    setting is its start or a bound.
 
 ## Other rules
 - The first point is exactly the start, and any guesses follow. The next ones each move one parameter

@@ -18,7 +18,10 @@ pub fn Dial.setting(self, count: F64) -> F64? {
 
   // The product can overflow where the sum wouldn't.
   offset = count * @notch
-  @fit(if offset.is_finite() { @start + offset } else { count.mul_add(@notch, @start) })
+  value = try @fit(if offset.is_finite() { @start + offset } else { count.mul_add(@notch, @start) })
+
+  // In tenths from 0.3, the sum that should be 0 is -5.6e-17.
+  if @low < value < @high and value.is_near(0.0, @notch / 1e6) { 0.0 } else { value }
 }
 
 pub fn Dial.has_one_setting(self) -> Bool { @setting(-1.0) is none and @setting(1.0) is none }
@@ -121,6 +124,7 @@ pub spec fn Dial.setting_by_rule(self, k: F64) -> F64? {
   if k == 0.0 { return @start }
   sum = if (k * @notch).is_finite() { @start + k * @notch } else { k.mul_add(@notch, @start) }
   bound = if sum.is_near(@low, @notch / 1e6) { @low } else { @high }
-  value = if sum.is_near(bound, @notch / 1e6) { bound } else { sum }
+  unbounded = if sum.is_near(0.0, @notch / 1e6) { 0.0 } else { sum }
+  value = if sum.is_near(bound, @notch / 1e6) { bound } else { unbounded }
   if value.is_finite() and @low <= value <= @high { value } else { none }
 }

@@ -29,6 +29,12 @@ test "a sum within a millionth of a notch of a bound, on either side, is that bo
   expect settings.first() == -last and settings.last() == last
 }
 
+test "a sum within a millionth of a notch of 0, on either side, is 0" {
+  side = each(1.0, -1.0)
+  expect unbounded(100.0 + side * 0.00009, 100.0).setting(-1.0) == 0.0
+  expect unbounded(100.0 + side * 0.00011, 100.0).setting(-1.0) != 0.0
+}
+
 test "the start stays as it was given, even beside a bound" {
   dial = Dial { start: 1e-9, notch: 1.0, low: 0.0, high: 0.5 }
   expect dial.first_settings() == [1e-9] and dial.nearest(0.0) == 1e-9 and dial.has_one_setting()

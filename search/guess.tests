@@ -43,7 +43,7 @@ test "tenths that are written as decimals are settings" {
   first = each(0, 7, 24_000_000_001, -24_000_000_003)
   tenths = Parameter { start: F64(first) / 10.0, step: 1.0, notch: 0.1 }
   for count in -50..=50 {
-    setting = tenths.start + F64(count) * 0.1
+    setting = if first + count == 0 { 0.0 } else { tenths.start + F64(count) * 0.1 }
     expect point_for([F64(first + count) / 10.0], [tenths]) == [setting]
   }
 }

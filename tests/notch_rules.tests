@@ -12,6 +12,7 @@ fn setting(parameter: Parameter, notch: F64, k: F64) -> F64? {
     if (sum - bound).abs() <= notch / 1e6 { return bound }
   }
 
+  if sum.abs() <= notch / 1e6 { return 0.0 }
   if sum.is_finite() and parameter.low <= sum <= parameter.high { sum } else { none }
 }
 
