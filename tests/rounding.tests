@@ -1,4 +1,4 @@
-// Rounding doesn't cost a dial its zero.
+// Rounding doesn't cost a dial its zero or its ends.
 import random
 
 import neldermead { Options, Parameter, Search }
@@ -48,4 +48,25 @@ test "any decimal dial of up to nine digits that passes through 0 has it exactly
   dial = Parameter { start: F64(count * units) / unit, step: notch, notch }
   guesses: List<List<F64>> = each([], [[0.0]])
   expect is_zero(record([dial], at => at[0].abs(), Options { guesses }).outcome.best.point[0])
+}
+
+const ten_digits = Parameter {
+  start: 2400000000.3,
+  step: 0.1,
+  low: 2400000000.3,
+  high: 2400000000.6,
+  notch: 0.1,
+}
+
+test "a ten-digit dial reaches exactly its other end, which is accepted as a guess" {
+  (start, slope, end) = each((2400000000.3, -1.0, 2400000000.6), (2400000000.6, 1.0, 2400000000.3))
+  guesses: List<List<F64>> = each([], [[end]])
+  run = record([Parameter { ..ten_digits, start }], at => slope * at[0], Options { guesses })
+  expect run.outcome.stop_reason == :settled and run.outcome.best.point == [end]
+  if not guesses.is_empty() { expect run.points[1] == [end] }
+}
+
+test "a bound that's really short of a setting still cuts it off" {
+  outcome = record([Parameter { ..ten_digits, high: 2400000000.59 }], at => -at[0]).outcome
+  expect outcome.stop_reason == :settled and outcome.best.point == [2400000000.5]
 }
