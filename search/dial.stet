@@ -14,6 +14,12 @@ pub fn Dial.setting(self, count: F64) -> F64? {
     [0.0, @start, @low, @high].any(each => identical(value, each))
   }
 
+  // One float of rounding doesn't cost a setting.
+  spec sum = @start + count * @notch
+  claim if sum.is_finite() and @low <= @start <= @high {
+    if sum.nextafter(@start) == @low or sum.nextafter(@start) == @high { result is not none }
+  }
+
   if count == 0.0 { return @start }
 
   // The product can overflow where the sum wouldn't.

@@ -70,3 +70,17 @@ test "a bound that's really short of a setting still cuts it off" {
   outcome = record([Parameter { ..ten_digits, high: 2400000000.59 }], at => -at[0]).outcome
   expect outcome.stop_reason == :settled and outcome.best.point == [2400000000.5]
 }
+
+test "any short decimal dial of up to 14 digits reaches both of its ends" (seed: u16) {
+  var rng = random.new(seed)
+  unit = [10.0, 100.0][rng.below(2)]
+  first = (1 + rng.below(Int.pow(10, 9 + rng.below(6)) - 20)) * [1, -1][rng.below(2)]
+  low = F64(first) / unit
+  high = F64(first + 1 + rng.below(9)) / unit
+  (start, slope, end) = each((low, -1.0, high), (high, 1.0, low))
+  dial = Parameter { start, step: 1.0 / unit, low, high, notch: 1.0 / unit }
+
+  // A sum that's one float inside a bound stays where it is.
+  best = record([dial], at => slope * at[0]).outcome.best.point[0]
+  expect best == end or best == end.nextafter(start)
+}
