@@ -96,9 +96,12 @@ fn main() {
 ```
 
 - The settings are start + k × notch, for each whole k, within the bounds. A bound needn't be one,
-  but a sum within a millionth of a notch of a bound is exactly that bound. Any other sum that's as
-  near to 0 is exactly 0, with no minus sign. The start stays as you gave it, and if it's the only
-  setting, the parameter is held fixed.
+  but a sum within a millionth of a notch of a bound is exactly that bound, and so is a finite one
+  that's just one float outside it. Any other sum within a millionth of a notch of 0 is exactly 0,
+  with no minus sign. The start stays as you gave it, and if it's the only setting, the parameter is
+  held fixed.
+- On a dial of ten digits or more, such as 2400000000.3 in tenths, rounding may still hide a setting
+  or refuse a guess.
 - A notch must be finite, above zero, and large enough to change the start.
 - A step goes to a setting, and is at least one notch.
 - A search that varies a notched parameter never asks for the same point twice. To do that, it keeps

@@ -16,8 +16,11 @@ pub fn Dial.setting(self, count: F64) -> F64? {
 
   // One float of rounding doesn't cost a setting.
   spec sum = @start + count * @notch
-  claim if sum.is_finite() and @low <= @start <= @high {
-    if sum.nextafter(@start) == @low or sum.nextafter(@start) == @high { result is not none }
+  claim if sum.is_finite() and (@notch / 1e6).is_finite() and @low <= @start <= @high {
+    inside = sum.clamp(@low, @high)
+    if inside.is_finite() and (sum == inside or sum.nextafter(inside) == inside) {
+      result is not none
+    }
   }
 
   if count == 0.0 { return @start }
@@ -30,7 +33,10 @@ pub fn Dial.setting(self, count: F64) -> F64? {
   if @low < value < @high and value.is_near(0.0, @notch / 1e6) { 0.0 } else { value }
 }
 
-pub fn Dial.has_one_setting(self) -> Bool { @setting(-1.0) is none and @setting(1.0) is none }
+// A notch from a start that's on a bound can be only one float, and so count as that bound again.
+pub fn Dial.has_one_setting(self) -> Bool {
+  (@setting(-1.0) else @start) == @start and (@setting(1.0) else @start) == @start
+}
 
 // Returns the setting that's nearest to a value within the bounds, or the lower of two that tie.
 pub fn Dial.nearest(self, value: F64) -> F64? {
@@ -62,10 +68,13 @@ pub fn Dial.step_from(self, setting: F64, step: F64) -> F64? {
 // Returns none for a sum that's out of bounds. One that only rounding could have parted from a
 // bound becomes that bound.
 fn Dial.fit(self, sum: F64) -> F64? {
+  if not sum.is_finite() { return none }
+
+  // On a dial of ten digits, one float can be more than the slack.
   slack = @notch / 1e6
-  value = if sum.is_near(@low, slack) {
+  value = if sum.is_near(@low, slack) or (sum < @low and sum.nextafter(@low) == @low) {
     @low
-  } else if sum.is_near(@high, slack) {
+  } else if sum.is_near(@high, slack) or (sum > @high and sum.nextafter(@high) == @high) {
     @high
   } else {
     sum
@@ -129,8 +138,15 @@ pub spec fn Dial.setting_by_rule(self, k: F64) -> F64? {
 
   if k == 0.0 { return @start }
   sum = if (k * @notch).is_finite() { @start + k * @notch } else { k.mul_add(@notch, @start) }
-  bound = if sum.is_near(@low, @notch / 1e6) { @low } else { @high }
-  unbounded = if sum.is_near(0.0, @notch / 1e6) { 0.0 } else { sum }
-  value = if sum.is_near(bound, @notch / 1e6) { bound } else { unbounded }
-  if value.is_finite() and @low <= value <= @high { value } else { none }
+  value = if sum.is_near(@low, @notch / 1e6) or (sum < @low and sum.nextafter(@low) == @low) {
+    @low
+  } else if sum.is_near(@high, @notch / 1e6) or (sum > @high and sum.nextafter(@high) == @high) {
+    @high
+  } else if sum.is_near(0.0, @notch / 1e6) {
+    0.0
+  } else {
+    sum
+  }
+
+  if sum.is_finite() and value.is_finite() and @low <= value <= @high { value } else { none }
 }

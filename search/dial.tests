@@ -29,6 +29,25 @@ test "a sum within a millionth of a notch of a bound, on either side, is that bo
   expect settings.first() == -last and settings.last() == last
 }
 
+// Floats are 2 apart here.
+test "a sum that's one float outside a bound is that bound, but not two, or one inside" {
+  (reach, last) = each((98.0, 98.0), (96.0, 0.0), (102.0, 100.0))
+  dial = Dial { start: 1e16, notch: 100.0, low: 1e16 - reach, high: 1e16 + reach }
+  expect dial.first_settings().first() == 1e16 - last
+  expect dial.first_settings().last() == 1e16 + last
+}
+
+test "a sum that overflows isn't one float outside the largest bound" {
+  dial = Dial { start: 0.0, notch: 1e308, low: F64.min_value(), high: F64.max_value() }
+  expect dial.first_settings() == [-1e308, 0.0, 1e308]
+}
+
+// Floats are 2 apart above this start, and 1 apart below it.
+test "a sum that comes back to the start isn't a second setting" {
+  start = F64.ldexp(1.0, 53)
+  expect Dial { start, notch: 2.9, low: start - 1.0, high: start }.has_one_setting()
+}
+
 test "a sum within a millionth of a notch of 0, on either side, is 0" {
   side = each(1.0, -1.0)
   expect unbounded(100.0 + side * 0.00009, 100.0).setting(-1.0) == 0.0

@@ -12,6 +12,7 @@ pub data Parameter {
   low: F64 = -F64.infinity(),
   high: F64 = F64.infinity(),
   // The distance between its settings, which are counted from the start. Without one, it's smooth.
+  // On a dial of ten digits or more, rounding may hide a setting, or refuse a guess.
   notch: F64? = none,
 }
 
@@ -94,8 +95,8 @@ pub spec fn is_point_allowed(point: [F64], parameters: [Parameter]) -> Bool {
 pub spec fn is_held(parameter: Parameter) -> Bool {
   parameter.low == parameter.high
     or (dial_of(parameter) is some(dial)
-      and dial.setting_by_rule(-1.0) is none
-      and dial.setting_by_rule(1.0) is none)
+      and (dial.setting_by_rule(-1.0) else dial.start) == dial.start
+      and (dial.setting_by_rule(1.0) else dial.start) == dial.start)
 }
 
 pub spec fn varies_notches(parameters: [Parameter]) -> Bool {

@@ -8,12 +8,15 @@ import ./recording { Recording }
 fn setting(parameter: Parameter, notch: F64, k: F64) -> F64? {
   if k == 0.0 { return parameter.start }
   sum = parameter.start + k * notch
+  if not sum.is_finite() { return none }
+  is_inside = parameter.low <= sum <= parameter.high
   for bound in [parameter.low, parameter.high] {
     if (sum - bound).abs() <= notch / 1e6 { return bound }
+    if not is_inside and sum.nextafter(bound) == bound { return bound }
   }
 
   if sum.abs() <= notch / 1e6 { return 0.0 }
-  if sum.is_finite() and parameter.low <= sum <= parameter.high { sum } else { none }
+  if is_inside { sum } else { none }
 }
 
 // Returns none if the value is so far from the start that rounding could put the count out.
@@ -26,7 +29,7 @@ fn varies_notches(parameters: [Parameter]) -> Bool {
   parameters.any(each => {
     each.low < each.high
       and each.notch is some(notch)
-      and [-1.0, 1.0].any(k => setting(each, notch, k) is not none)
+      and [-1.0, 1.0].any(k => setting(each, notch, k) is some(value) and value != each.start)
   })
 }
 
