@@ -138,16 +138,19 @@ function with no minimum, such as -x², can end as `:settled` just before its sc
 
 | Option | Default | Meaning |
 |-|-|-|
-| `tolerance` | 1e-6 | The simplex has collapsed when it's within this fraction of a step of its best point. It must be at least 0 and less than 1, though it only applies to smooth parameters. For slow or noisy trials, try 0.01 to 0.1. |
+| `tolerance` | 1e-6 | The simplex has collapsed when it's within this fraction of a step of its best point. It must be at least 0 and less than 1, though it only applies to smooth parameters. For slow or noisy trials, try 0.01 to 0.02. |
 | `max_evaluations` | 10,000 | The limit for the whole search, restarts included. |
 | `max_restarts` | 3 | How often a collapsed simplex may be rebuilt around the best point. |
 | `guesses` | `[]` | Points to try after the start, before the first steps. |
 
-The tolerance isn't in your own units, so divide by the step. For "within 5 rpm, with a step of 100",
-give 5 / 100, which is `Options { tolerance: 0.05 }`. If the step is more than half of the range
+The tolerance isn't in your own units, so divide by the step. For "within 2 rpm, with a step of 100",
+give 2 / 100, which is `Options { tolerance: 0.02 }`. If the step is more than half of the range
 between the bounds, divide by that half instead. With several parameters, use the smallest of their
 fractions. A tolerance below 1 that was meant in your own units can't be recognised, and is accepted.
-Keep well below 1, since at 0.9 a search can say `:settled` after a few trials, far from a minimum.
+
+**A tolerance of 0.05 or more can settle early in a curved valley.** At 0.1, a search of Rosenbrock's
+valley from (0, 0) says `:settled` after 23 trials, at (0.04, 0.02). At 0.01, it finds the minimum at
+(1, 1) in 151. At 0.9, a search can settle after a few trials even on a plain slope.
 
 | Stop reason | Meaning |
 |-|-|

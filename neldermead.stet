@@ -23,6 +23,7 @@ pub type Trial = trial.Trial
 pub data Options {
   // The simplex has collapsed when, in every parameter, it's within this fraction of a step of its
   // best point. It has to be at least 0 and less than 1, and only applies to smooth parameters.
+  // For slow trials, try 0.01 to 0.02. At 0.05 or more, it can settle early in a curved valley.
   tolerance: F64 = 1e-6,
   // This covers the whole search, restarts included.
   max_evaluations: Int = 10_000,

@@ -2,11 +2,16 @@
 import random
 
 import neldermead { Options, Parameter, Search, minimise }
+import ./recording { record }
 
 const free = Parameter { start: 0.0, step: 1.0 }
 const speed = Parameter { start: 1500.0, step: 100.0, low: 0.0, high: 3000.0 }
 
 fn speed_score(point: [F64]) -> F64 { (point[0] - 400.0).powi(2) }
+
+fn valley_score(at: [F64]) -> F64 {
+  100.0 * (at[1] - at[0].powi(2)).powi(2) + (1.0 - at[0]).powi(2)
+}
 
 test "a tolerance of 5 rpm is refused before anything is tried" {
   options = Options { tolerance: 5.0 }
@@ -89,6 +94,16 @@ test "no tolerance that's accepted ends a search on a slope at its first steps" 
   for i, target in targets {
     expect outcome.best.point[i].is_near(target, 3.0 * parameters[i].step.abs())
   }
+}
+
+test "Rosenbrock's valley settles early at a tolerance of 0.1, but not at the suggested 0.01" {
+  loose = record([free, free], valley_score, Options { tolerance: 0.1 }).outcome
+  expect loose.stop_reason == :settled and loose.evaluations == 23
+  expect loose.best.score is some(score) and score > 0.95
+
+  suggested = record([free, free], valley_score, Options { tolerance: 0.01 }).outcome
+  expect suggested.stop_reason == :settled and suggested.evaluations == 151
+  expect suggested.best.point.all(value => value.is_near(1.0, 0.001))
 }
 
 // These two are why README.md warns against a tolerance near 1. Neither answer is a good one.
