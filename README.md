@@ -170,7 +170,9 @@ closely, but may not be hit exactly.
 With notches, the simplex still moves freely, and each point is rounded to the nearest settings. Once
 it's within half a notch, a second simplex moves any smooth parameters alone. A better neighbour is
 followed in leaps that double, and a simplex that only crawls is replaced by a larger one. Neither
-counts as a restart. Two whole numbers typically take 200 trials to go 100,000 notches.
+counts as a restart. Two whole numbers typically take 200 trials to go 100,000 notches. A simplex
+also stops moving a smooth parameter once it's far thinner there than the tolerance. So in a narrow
+valley, a step that's thousands of times too long may need a tighter tolerance.
 
 The search is local. It can stall short of a minimum, even when it says `:settled`, and it weakens as
 parameters multiply: Rosenbrock's valley takes about 300 evaluations with 2 parameters, 3,000 with 8,
@@ -191,6 +193,8 @@ These hold for any setup and any scores, within the limits under "Where the proo
   first point is exactly the start, and asking again before you report a score changes nothing.
 - A notched parameter is at one of its settings in every point, and in the answer. Where there are
   too many notches from the start for a float to count, about 1e308, any float counts as a setting.
+- A sum of start + k × notch within a millionth of a notch of 0 gives exactly 0, unless it's the start
+  or counts as a bound. A finite sum that's one float outside a bound gives that bound.
 - A search that varies a notched parameter never has you score a point twice. If it stops as
   `:settled` or `:collapsed`, you've tried each neighbour that it found for the answer, and none was
   better.
@@ -255,6 +259,10 @@ rule above depends on one.
   guesses near the start. That any point which a search asks for is accepted as a guess.
 - That a search with notches finds the best setting of a bowl, goes long distances in few trials, ends
   promptly when it has nothing new to try, and is only out of evaluations if it had a new point.
+- That a search which mixes notched and smooth parameters doesn't crawl to the bottom of a bowl, or
+  refine far past the tolerance, and that it only settles after trying a step of the original size.
+- That a search finds the zero and the ends of a decimal dial of up to nine digits, and accepts any of
+  its settings as a guess.
 - That a step goes to the nearest setting, and that the tolerance doesn't affect a search whose
   parameters all have notches.
 - That an accepted tolerance lets a search on a slope get past its first steps, unless those were

@@ -84,3 +84,17 @@ test "any short decimal dial of up to 14 digits reaches both of its ends" (seed:
   best = record([dial], at => slope * at[0]).outcome.best.point[0]
   expect best == end or best == end.nextafter(start)
 }
+
+// README.md only warns of rounding from ten digits on.
+test "on a dial of up to nine digits, every decimal setting is found and accepted" (seed: u16) {
+  var rng = random.new(seed)
+  unit = [10.0, 100.0, 1e6][rng.below(3)]
+  start = F64(rng.below(1_999_999_999) - 999_999_999) / unit
+  end = F64(rng.below(1_999_999_999) - 999_999_999) / unit
+  open = Parameter { start, step: 1.0 / unit, notch: 1.0 / unit }
+  options = Options { guesses: [[end]], max_evaluations: 2 }
+  expect record([open], _ => 0.0, options).points[1][0].is_near(end, 1e-6 / unit)
+
+  bounded = Parameter { ..open, low: min(start, end), high: max(start, end) }
+  expect record([bounded], at => (at[0] - end).abs()).outcome.best.point == [end]
+}
