@@ -15,8 +15,8 @@ fn setting(parameter: Parameter, notch: F64, k: F64) -> F64? {
     if not is_inside and sum.nextafter(bound) == bound { return bound }
   }
 
-  if sum.abs() <= notch / 1e6 { return 0.0 }
-  if is_inside { sum } else { none }
+  if not is_inside { return none }
+  if sum.abs() <= notch / 1e6 { 0.0 } else { sum }
 }
 
 // Returns none if the value is so far from the start that rounding could put the count out.
