@@ -118,6 +118,22 @@ test "with nothing to vary, the guesses are still asked for" {
   expect run.outcome.stop_reason == reason
 }
 
+test "guesses are tried in turn beside a notched parameter, a fixed one and a smooth one" {
+  parameters = [
+    Parameter { ..free, low: 0.0, high: 10.0, notch: 1.0 },
+    Parameter { ..free, start: 2.0, low: 2.0, high: 2.0 },
+    free,
+  ]
+
+  guesses: List<List<F64>> = [[10.0, 2.0, 1.0], [5.0, 2.0, 3.0], [10.0, 2.0, 1.0]]
+  options = Options { tolerance: 0.01, guesses }
+  run = record(parameters, at => (at[0] - 6.2).powi(2) + (at[2] - 2.0).powi(2), options)
+  expect run.points[..5]
+    == [[0.0, 2.0, 0.0], [10.0, 2.0, 1.0], [5.0, 2.0, 3.0], [6.0, 2.0, 3.0], [5.0, 2.0, 4.0]]
+  expect run.outcome.stop_reason == :settled and run.outcome.best.point == [6.0, 2.0, 2.0]
+  expect run.outcome.evaluations == 25 and run.outcome.restarts == 0
+}
+
 data Jammed {}
 
 test "a run that fails at a guess asks for it again when it's resumed" {

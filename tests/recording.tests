@@ -1,30 +1,35 @@
-// A helper for the tests of notches and guesses.
+// Runs a search for a test, and keeps the points that it asked for.
 import neldermead { Options, Outcome, Parameter, Search, minimise }
 
 pub data Recording { points: List<List<F64>>, outcome: Outcome }
 
-pub fn Recording.has_repeats(self) -> Bool {
+pub fn Recording.different_points(self) -> Int {
   var different = @points.sorted()
   different.dedup()
-  different.size < @points.size
+  different.size
 }
 
-// Runs a search by `minimise` and by hand, and expects the two to agree.
+pub fn Recording.has_repeats(self) -> Bool { @different_points() < @points.size }
+
+// Runs a search by `minimise`, and expects one by hand to agree when it's given the same scores.
+// `score_of` is called once for each trial, so its scores may depend on the turn.
 pub fn record(
   parameters: [Parameter],
   score_of: fn([F64]) -> F64,
   options: Options = Options {},
 ) -> Recording {
-  var points = List<List<F64>>()
+  var points = List<List<F64>>(), scores = List<F64>()
   outcome = minimise(parameters, point => {
+    score = score_of(point)
     points.push(point)
-    score_of(point)
+    scores.push(score)
+    score
   }, options)
 
   var search = Search(parameters, options)
-  for point in points {
+  for turn, point in points {
     expect search.ask() == point
-    search.tell(score_of(point))
+    search.tell(scores[turn])
   }
 
   expect search.best == outcome.best and search.stop_reason() == outcome.stop_reason
