@@ -7,9 +7,10 @@
 // moves the smooth parameters alone.
 
 import ./axis { Axis }
+import ./floats { is_within }
 import ./history { History }
 import ./parameter { Parameter, are_near, are_sound, is_held, is_point_allowed }
-import ./simplex { Simplex, Vertex, is_within }
+import ./simplex { Simplex, Vertex }
 import ./trial { Trial }
 
 // A parameter that the simplex moves, its place in a point, and the origin's coordinate on its

@@ -3,7 +3,13 @@
 // A setting is worked out from its count of notches from the start, so it's the very same number
 // however a search came to it. A count is a whole float, since it may not fit in an Int.
 
+import ./floats { is_within, is_within_one_float }
+
 pub data Dial { start: F64, notch: F64, low: F64, high: F64 }
+
+// The allowance for rounding. A sum this near to a bound or to 0 counts as that, and a guess this
+// near to a setting counts as the setting.
+fn Dial.slack(self) -> F64 { @notch / 1e6 }
 
 // Returns the setting that's `count` notches from the start, or none if that's out of bounds.
 pub fn Dial.setting(self, count: F64) -> F64? {
@@ -30,7 +36,7 @@ pub fn Dial.setting(self, count: F64) -> F64? {
   value = try @fit(if offset.is_finite() { @start + offset } else { count.mul_add(@notch, @start) })
 
   // In tenths from 0.3, the sum that should be 0 is -5.6e-17.
-  if @low < value < @high and value.is_near(0.0, @notch / 1e6) { 0.0 } else { value }
+  if @low < value < @high and value.is_near(0.0, @slack()) { 0.0 } else { value }
 }
 
 // A notch from a start that's on a bound can be only one float, and so count as that bound again.
@@ -43,6 +49,12 @@ pub fn Dial.nearest(self, value: F64) -> F64? {
   claim if result is some(setting) { @has(setting) }
 
   @settings_around(value).min_by(setting => (setting - value).abs())
+}
+
+// Returns the nearest setting, or none if the value is further from it than rounding could explain.
+pub fn Dial.setting_meant_by(self, value: F64) -> F64? {
+  setting = try @nearest(value)
+  if is_within(value, setting, @slack()) { setting } else { none }
 }
 
 // Returns the next setting below this one and the next above it, where there are any.
@@ -71,10 +83,10 @@ fn Dial.fit(self, sum: F64) -> F64? {
   if not sum.is_finite() { return none }
 
   // On a dial of ten digits, one float can be more than the slack.
-  slack = @notch / 1e6
-  value = if sum.is_near(@low, slack) or (sum < @low and sum.nextafter(@low) == @low) {
+  slack = @slack()
+  value = if sum.is_near(@low, slack) or (sum < @low and is_within_one_float(sum, @low)) {
     @low
-  } else if sum.is_near(@high, slack) or (sum > @high and sum.nextafter(@high) == @high) {
+  } else if sum.is_near(@high, slack) or (sum > @high and is_within_one_float(sum, @high)) {
     @high
   } else {
     sum

@@ -1,7 +1,6 @@
 // Whether a guess can be used, and which point to try for it.
 
 import ./parameter { Parameter, are_sound, dial_of, is_allowed, is_in_bounds, is_point_allowed }
-import ./simplex { is_within }
 
 // An index says which parameter's value is at fault, and counts from 0.
 pub type GuessFault = wrong_size | bad_value(Int) | not_a_setting(Int)
@@ -45,11 +44,10 @@ pub fn point_for(guess: [F64], parameters: [Parameter]) -> List<F64> fails Guess
   point
 }
 
-// Returns none if the value is further from a setting than rounding could have put it.
+// Returns none if the parameter has a notch, and the value isn't a setting.
 fn value_for(guessed: F64, parameter: Parameter) -> F64? {
   dial = parameter.dial() else return guessed
-  setting = try dial.nearest(guessed)
-  if is_within(guessed, setting, dial.notch / 1e6) { setting } else { none }
+  dial.setting_meant_by(guessed)
 }
 
 // The claims are written in these terms, which are kept apart from the code that they check.

@@ -3,6 +3,8 @@
 //
 // The moves and the handling of ties follow Lagarias, Reeds, Wright and Wright (1998).
 
+import ./floats { is_within }
+
 pub type Position = List<F64>
 
 // A cost is never NaN. Infinity stands for an invalid score.
@@ -107,11 +109,6 @@ pub fn Simplex.has_collapsed(self, distances: [F64]) -> Bool {
   }
 
   true
-}
-
-// Neighbouring floats always count, since a simplex can't shrink any further than that.
-pub fn is_within(a: F64, b: F64, distance: F64) -> Bool {
-  a.is_near(b, distance) or a.nextafter(b) == b
 }
 
 fn Simplex.judge_reflection(edit self, take reflection: Vertex) {
