@@ -7,6 +7,7 @@
 // moves the smooth parameters alone.
 
 import ./axis { Axis }
+import ./crawl { CrawlWatch }
 import ./floats { is_within }
 import ./history { History }
 import ./parameter { Parameter, are_near, are_sound, is_held, is_point_allowed }
@@ -16,9 +17,6 @@ import ./trial { Trial }
 // A parameter that the simplex moves, its place in a point, and the origin's coordinate on its
 // axis.
 type Dimension { index: Size, axis: Axis, home: F64 }
-
-// Where the simplex was in one dimension, and how wide, when that width last changed by much.
-type Mark { coordinate: F64, width: F64 }
 
 // A point that's being tried while the simplex waits. It's a neighbour of `from`, or if that did
 // better, a setting further along the same way.
@@ -37,12 +35,9 @@ pub type Descent {
   // The simplex keeps moving among points that were already tried, so it counts as collapsed.
   is_spent: Bool = false,
   probe: Probe? = none,
-  // There's one for each dimension.
-  marks: List<Mark>,
-  // How many moves the simplex has made since any mark was set.
-  steady_moves: Size = 0,
+  watch: CrawlWatch,
 }
-  claim @simplex.proposal.size == @dimensions.size and @marks.size == @dimensions.size
+  claim @simplex.proposal.size == @dimensions.size and @watch.marks.size == @dimensions.size
   claim are_sound(@parameters) and is_point_allowed(@origin, @parameters)
   claim any parameter in @parameters { not is_held(parameter) }
   claim @dimensions.size > 0 and every each in @dimensions { not is_held(each.axis.parameter) }
@@ -90,8 +85,8 @@ pub fn Descent.around(
   })
 
   simplex = Simplex(Vertex { position: first, cost: origin.cost() }, corners)
-  marks = first.map(coordinate => Mark { coordinate, width: 0.0 })
-  Descent { parameters, origin: origin.point, dimensions, simplex, is_enlarged: steps > 1.0, marks }
+  watch = CrawlWatch(first)
+  Descent { parameters, origin: origin.point, dimensions, simplex, is_enlarged: steps > 1.0, watch }
 }
 
 // Returns the point to evaluate next, or none if the arithmetic has overflowed.
@@ -216,9 +211,6 @@ fn Descent.skip_tried(edit self, history: History, best: Trial, tolerance: F64) 
   @is_spent = true
 }
 
-// In a narrow valley, rounding can spoil every expansion of a simplex, which then travels many
-// times its own width without growing or collapsing. A long, thin one can creep sideways without
-// getting that far, so its moves are counted too. The limits here were found by experiment.
 fn Descent.enlarge_if_crawling(edit self, best: Trial) {
   proved require is_point_allowed(best.point, @parameters)
 
@@ -226,21 +218,12 @@ fn Descent.enlarge_if_crawling(edit self, best: Trial) {
   claim identical(@origin, old @origin) or identical(@origin, best.point)
 
   position = @simplex.best_position() else return
-  is_overdue = @steady_moves >= 32 * (@dimensions.size + 1)
-  if not is_overdue { @steady_moves += 1 }
+  is_crawling = @watch.note_move(position, i => {
+    max(@simplex.width(i), @dimensions[i].axis.parameter.notch else 0.0)
+  })
 
-  widths_allowed = if is_overdue { 0.0 } else { 16.0 }
-  for i, dimension in @dimensions {
-    width = max(@simplex.width(i), dimension.axis.parameter.notch else 0.0)
-    mark = @marks[i]
-    if not (mark.width / 4.0 <= width <= mark.width * 4.0) {
-      @marks[i] = Mark { coordinate: position[i], width }
-      @steady_moves = 0
-    } else if not is_within(position[i], mark.coordinate, widths_allowed * mark.width) {
-      // If the notches were set free again, the smooth simplex would then start over at one step.
-      return @carry_on_from(best, holds_notches: not @moves_notches())
-    }
-  }
+  // If the notches were set free again, the smooth simplex would then start over at one step.
+  if is_crawling { @carry_on_from(best, holds_notches: not @moves_notches()) }
 }
 
 // Where the scores tie in one parameter, the simplex can stay wide in that one, and be halved in
