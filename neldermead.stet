@@ -7,9 +7,11 @@ pub module
 
 must not panic
 
+import ./search/attempt { Attempt }
 import ./search/descent { Descent }
 import ./search/guess { equal_points_stand_alike, is_usable, point_for, stands_for }
 import ./search/history { History, are_distinct, without_repeats }
+import ./search/notched { NotchedDescent }
 import ./search/parameter {
   are_near, are_sound, is_held, is_neighbour, is_point_allowed, is_sound, varies_notches,
 }
@@ -90,9 +92,10 @@ pub type Search {
   // The points that come before the first simplex: the start, and then the guesses.
   opening: List<List<F64>>,
   // This is none until all of those have a score.
-  descent: Descent? = none,
-  // This is none unless a notched parameter can vary.
-  history: History?,
+  attempt: Attempt? = none,
+  varies_notches: Bool,
+  // This stays empty unless a notched parameter varies.
+  history: History,
   // Every score that `tell` has accepted, across all restarts.
   reports: ProofOnly<List<Report>> = proof_only([]),
 }
@@ -110,24 +113,25 @@ pub type Search {
     every i, value in point { identical(value, @parameters[i].start) }
   }
   claim if @best is some(best) { is_point_allowed(best.point, @parameters) }
-  claim if @descent is some(descent) { identical(descent.parameters, @parameters) }
+  claim if @attempt is some(attempt) { identical(attempt.descent().parameters, @parameters) }
   claim @opening.size >= 1 and every point in @opening { is_point_allowed(point, @parameters) }
   claim if @is_opening() and @state is :ready(point) | :asked(point) {
     identical(point, @opening[@evaluations])
   }
   // The first simplex is built before the last guess is counted, partway through `tell`.
-  claim if @evaluations + 1 < @opening.size { @descent is none }
+  claim if @evaluations + 1 < @opening.size { @attempt is none }
   claim every i, report in @reports {
     if i < @opening.size { identical(report.point, @opening[i]) }
   }
   // After the guesses, it only goes without a simplex if there's nothing to vary.
-  claim if @descent is none and not @is_opening() {
+  claim if @attempt is none and not @is_opening() {
     @evaluations == @opening.size
       and @state is :stopped(_)
       and every parameter in @parameters { is_held(parameter) }
   }
   claim if @state is :stopped(reason) and @best is some(best) { @is_true_reason(reason, best) }
-  claim (@history is not none) == varies_notches(@parameters)
+  claim @varies_notches == varies_notches(@parameters)
+  claim if @attempt is some(attempt) { (attempt is :notched(_)) == @varies_notches }
   // This isn't true partway through `tell`, where the history is ahead of the reports.
   claim every pub method {
     if (old self).keeps_notch_rules() { @keeps_notch_rules() }
@@ -197,7 +201,8 @@ pub fn Search.new(parameters: [Parameter], options: Options = Options {}) -> Sea
     options,
     state: :ready(opening[0]),
     opening,
-    history: if needs_history { History() } else { none },
+    varies_notches: needs_history,
+    history: History(),
   }
 }
 
@@ -259,12 +264,12 @@ pub fn Search.tell(edit self, score: F64) fails NotAsked {
 
   // Each simplex begins at the best point so far. Only with notches does one begin without a
   // restart.
-  claim if succeeds and @descent is some(descent) and @best is some(best) {
-    if not (old self).is_opening() and old @descent is some(before) and @restarts == old @restarts {
-      identical(descent.origin, before.origin)
-        or (varies_notches(@parameters) and identical(descent.origin, best.point))
+  claim if succeeds and @attempt is some(attempt) and @best is some(best) {
+    if not (old self).is_opening() and old @attempt is some(before) and @restarts == old @restarts {
+      identical(attempt.descent().origin, before.descent().origin)
+        or (varies_notches(@parameters) and identical(attempt.descent().origin, best.point))
     } else {
-      identical(descent.origin, best.point)
+      identical(attempt.descent().origin, best.point)
     }
   }
 
@@ -281,18 +286,11 @@ pub fn Search.tell(edit self, score: F64) fails NotAsked {
 
   latest = Trial(point, score)
   best = if @best is some(earlier) and not latest.beats(earlier) { earlier } else { latest }
+  if @varies_notches { @history.add(latest) }
   if @evaluations + 1 == @opening.size {
-    @descent = Descent.around(best, @parameters)
-  } else if edit @descent is some(descent) {
-    descent.tell(latest)
-  }
-
-  if edit @history is some(history) {
-    // Without this step, the claim about where each simplex begins takes a long search.
-    prove varies_notches(@parameters)
-
-    history.add(latest)
-    if edit @descent is some(descent) { descent.find_untried(history, best, @options.tolerance) }
+    @attempt = @attempt_from(best)
+  } else if edit @attempt is some(attempt) {
+    attempt.tell(latest, best, @history, @options.tolerance)
   }
 
   @state = @advance(best, is_last: @evaluations + 1 == @options.max_evaluations)
@@ -350,9 +348,9 @@ fn Search.advance(edit self, best: Trial, is_last: Bool) -> State {
 
   // Only a restart replaces the simplex, and it begins at the best point.
   claim if @restarts == old @restarts {
-    identical(@descent, old @descent)
+    identical(@attempt, old @attempt)
   } else {
-    @descent is some(descent) and identical(descent.origin, best.point)
+    @attempt is some(attempt) and identical(attempt.descent().origin, best.point)
   }
 
   // It never carries on with a simplex that has collapsed.
@@ -364,35 +362,44 @@ fn Search.advance(edit self, best: Trial, is_last: Bool) -> State {
     return if is_last { :stopped(:out_of_evaluations) } else { :ready(next_guess) }
   }
 
-  has_collapsed = @descent?.has_collapsed(@options.tolerance) else true
+  has_collapsed = @attempt?.has_collapsed(@options.tolerance) else true
   if has_collapsed and @reason_not_to_restart(best) is some(reason) { return :stopped(reason) }
-  if is_last and @history is none { return :stopped(:out_of_evaluations) }
+  if is_last and not @varies_notches { return :stopped(:out_of_evaluations) }
 
   if has_collapsed {
     // Unless the restart needs a new point, it can be played out without another evaluation.
-    var fresh = Descent.around(best, @parameters) else never
-    if @history is some(history) { fresh.find_untried(history, best, @options.tolerance) }
-
+    fresh = @attempt_from(best) else never
     is_over = fresh.has_collapsed(@options.tolerance)
     if is_last and not is_over and fresh.proposal() is not none {
       return :stopped(:out_of_evaluations)
     }
 
-    @descent = fresh
+    @attempt = fresh
     @restarts += 1
     if is_over { return :stopped(:settled) }
   }
 
-  point = @descent?.proposal() else return :stopped(:overflowed)
+  point = @attempt?.proposal() else return :stopped(:overflowed)
   if is_last { :stopped(:out_of_evaluations) } else { :ready(point) }
+}
+
+// Returns none if there's nothing to vary.
+fn Search.attempt_from(self, best: Trial) -> Attempt? {
+  proved require is_point_allowed(best.point, @parameters)
+
+  if @varies_notches {
+    :notched(try NotchedDescent.around(best, @parameters, @history, @options.tolerance))
+  } else {
+    :smooth(try Descent.around(best, @parameters))
+  }
 }
 
 fn Search.reason_not_to_restart(self, best: Trial) -> Stop? {
   proved require best.point.size == @parameters.size
 
   if best.score is none { return :no_valid_score }
-  descent = @descent else return :settled
-  if descent.began_near(best.point, @options.tolerance) { return :settled }
+  attempt = @attempt else return :settled
+  if attempt.descent().began_near(best.point, @options.tolerance) { return :settled }
   if @restarts >= @options.max_restarts { :collapsed } else { none }
 }
 
@@ -409,8 +416,8 @@ spec fn Search.is_true_reason(self, reason: Stop, best: Trial) -> Bool {
     :out_of_evaluations =>
       @evaluations == @options.max_evaluations and (not @is_collapsed() or @wants_restart(best))
     :overflowed => (@evaluations < @options.max_evaluations or varies_notches(@parameters))
-      and @descent is some(descent)
-      and descent.proposal() is none
+      and @attempt is some(attempt)
+      and attempt.proposal() is none
   }
 }
 
@@ -440,13 +447,13 @@ spec fn Search.is_unconfirmed(self, best: Trial) -> Bool {
 }
 
 spec fn Search.is_collapsed(self) -> Bool {
-  descent = @descent else return true
-  descent.has_collapsed(@options.tolerance)
+  attempt = @attempt else return true
+  attempt.has_collapsed(@options.tolerance)
 }
 
 spec fn Search.is_where_it_began(self, best: Trial) -> Bool {
-  descent = @descent else return true
-  are_near(descent.origin, best.point, @parameters, @options.tolerance)
+  attempt = @attempt else return true
+  are_near(attempt.descent().origin, best.point, @parameters, @options.tolerance)
 }
 
 // Whether these are the points that have been scored, in order.
@@ -455,8 +462,8 @@ internal spec fn Search.has_scored(self, points: [List<F64>]) -> Bool {
 }
 
 internal spec fn Search.keeps_notch_rules(self) -> Bool {
-  history = @history else return true
-  (every point: List<F64> { history.has(point) == was_tried(point, @reports) })
+  if not @varies_notches { return true }
+  (every point: List<F64> { @history.has(point) == was_tried(point, @reports) })
     and are_distinct(@opening)
     and @never_repeats()
     and @has_looked_around()

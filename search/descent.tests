@@ -5,7 +5,7 @@ fn around_start(parameters: [Parameter], score: F64) -> Descent? {
 // Scores the next proposal, and returns it.
 fn Descent.advance(edit self, score_of: fn([F64]) -> F64) -> List<F64> {
   point = @proposal() else panic("the arithmetic overflowed")
-  @tell(Trial(point, score_of(point)))
+  @tell(Trial(point, score_of(point)).cost())
   point
 }
 
@@ -76,23 +76,4 @@ test "it moves away from an invalid score" {
   var descent = around_start([Parameter { start: 0.0, step: 1.0 }], invalid) else panic("it's free")
   expect descent.advance(_ => F64.max_value()) == [1.0]
   expect descent.proposal() == [2.0]
-}
-
-// No search is known to get there by itself.
-test "a simplex that's spent counts as collapsed, once the neighbours have been tried" {
-  start = Trial([0.0], 0.0)
-  var descent =
-    Descent.around(start, [Parameter { start: 0.0, step: 9.0, notch: 1.0 }]) else panic("it's free")
-  descent.is_spent = true
-
-  var history = History()
-  history.add(start)
-  for neighbour in [-1.0, 1.0] {
-    descent.find_untried(history, start, 0.0)
-    expect not descent.has_collapsed(0.0) and descent.advance(_ => 1.0) == [neighbour]
-    history.add(Trial([neighbour], 1.0))
-  }
-
-  descent.find_untried(history, start, 0.0)
-  expect descent.has_collapsed(0.0)
 }
