@@ -7,6 +7,8 @@ pub module
 
 must not panic
 
+part course
+
 import ./search/attempt { Attempt }
 import ./search/descent { Descent }
 import ./search/guess { equal_points_stand_alike, is_usable, point_for, stands_for }
@@ -89,13 +91,7 @@ pub type Search {
   pub readonly evaluations: Int = 0,
   pub readonly restarts: Int = 0,
   state: State,
-  // The points that come before the first simplex: the start, and then the guesses.
-  opening: List<List<F64>>,
-  // This is none until all of those have a score.
-  attempt: Attempt? = none,
-  varies_notches: Bool,
-  // This stays empty unless a notched parameter varies.
-  history: History,
+  course: Course,
   // Every score that `tell` has accepted, across all restarts.
   reports: ProofOnly<List<Report>> = proof_only([]),
 }
@@ -113,26 +109,23 @@ pub type Search {
     every i, value in point { identical(value, @parameters[i].start) }
   }
   claim if @best is some(best) { is_point_allowed(best.point, @parameters) }
-  claim if @attempt is some(attempt) { identical(attempt.descent().parameters, @parameters) }
-  claim @opening.size >= 1 and every point in @opening { is_point_allowed(point, @parameters) }
+  claim identical(@course.parameters, @parameters) and @course.restarts == @restarts
   claim if @is_opening() and @state is :ready(point) | :asked(point) {
-    identical(point, @opening[@evaluations])
+    identical(point, @course.opening[@evaluations])
   }
-  // The first simplex is built before the last guess is counted, partway through `tell`.
-  claim if @evaluations + 1 < @opening.size { @attempt is none }
+  claim if @is_opening() { @course.attempt is none }
   claim every i, report in @reports {
-    if i < @opening.size { identical(report.point, @opening[i]) }
+    if i < @course.opening.size { identical(report.point, @course.opening[i]) }
   }
   // After the guesses, it only goes without a simplex if there's nothing to vary.
-  claim if @attempt is none and not @is_opening() {
-    @evaluations == @opening.size
+  claim if @course.attempt is none and not @is_opening() {
+    @evaluations == @course.opening.size
       and @state is :stopped(_)
       and every parameter in @parameters { is_held(parameter) }
   }
   claim if @state is :stopped(reason) and @best is some(best) { @is_true_reason(reason, best) }
-  claim @varies_notches == varies_notches(@parameters)
-  claim if @attempt is some(attempt) { (attempt is :notched(_)) == @varies_notches }
-  // This isn't true partway through `tell`, where the history is ahead of the reports.
+  // As a plain claim, this slow proof would have to be redone by each project that adds the
+  // package.
   claim every pub method {
     if (old self).keeps_notch_rules() { @keeps_notch_rules() }
   }
@@ -188,8 +181,8 @@ pub fn Search.new(parameters: [Parameter], options: Options = Options {}) -> Sea
 
   var opening = start_and_guesses(parameters, options.guesses)
   spec with_repeats = opening
-  needs_history = parameters.any(each => each.notch is not none and not each.is_fixed())
-  if needs_history { opening = without_repeats(opening) }
+  has_notches = parameters.any(each => each.notch is not none and not each.is_fixed())
+  if has_notches { opening = without_repeats(opening) }
   prove every i, each in options.guesses {
     any point in opening { stands_for(point, each, parameters) }
   } by {
@@ -200,9 +193,7 @@ pub fn Search.new(parameters: [Parameter], options: Options = Options {}) -> Sea
     parameters,
     options,
     state: :ready(opening[0]),
-    opening,
-    varies_notches: needs_history,
-    history: History(),
+    course: Course { parameters, varies_notches: has_notches, opening, history: History() },
   }
 }
 
@@ -260,12 +251,14 @@ pub fn Search.tell(edit self, score: F64) fails NotAsked {
 
   claim @state is not :asked(_)
   claim identical(@parameters, old @parameters) and identical(@options, old @options)
-  claim identical(@opening, old @opening)
+  claim identical(@course.opening, old @course.opening)
 
   // Each simplex begins at the best point so far. Only with notches does one begin without a
   // restart.
-  claim if succeeds and @attempt is some(attempt) and @best is some(best) {
-    if not (old self).is_opening() and old @attempt is some(before) and @restarts == old @restarts {
+  claim if succeeds and @course.attempt is some(attempt) and @best is some(best) {
+    if not (old self).is_opening()
+        and old @course.attempt is some(before)
+        and @restarts == old @restarts {
       identical(attempt.descent().origin, before.descent().origin)
         or (varies_notches(@parameters) and identical(attempt.descent().origin, best.point))
     } else {
@@ -275,7 +268,7 @@ pub fn Search.tell(edit self, score: F64) fails NotAsked {
 
   // No more trials are spent on a simplex that has collapsed.
   claim if succeeds and @stop_reason() is none and @restarts == old @restarts {
-    @is_opening() or not @is_collapsed()
+    @is_opening() or not @course.is_collapsed(@options)
   }
 
   // Neither a guess nor the first steps from one count as a restart.
@@ -285,18 +278,14 @@ pub fn Search.tell(edit self, score: F64) fails NotAsked {
   :asked(point) = @state else fail NotAsked {}
 
   latest = Trial(point, score)
-  best = if @best is some(earlier) and not latest.beats(earlier) { earlier } else { latest }
-  if @varies_notches { @history.add(latest) }
-  if @evaluations + 1 == @opening.size {
-    @attempt = @attempt_from(best)
-  } else if edit @attempt is some(attempt) {
-    attempt.tell(latest, best, @history, @options.tolerance)
-  }
-
-  @state = @advance(best, is_last: @evaluations + 1 == @options.max_evaluations)
-  @best = best
+  if @best.map(earlier => latest.beats(earlier)) else true { @best = latest }
   @evaluations += 1
   @reports = proof_only(@reports + [Report { point: latest.point, score }])
+
+  best = @best else never
+  @course.tell(latest, best, @evaluations, @options.tolerance)
+  @state = @course.advance(best, @evaluations, @options)
+  @restarts = @course.restarts
 }
 
 // Asks and tells until the search stops. If `score_of` fails, the search keeps all that it has
@@ -336,73 +325,6 @@ fn Search.outcome(self) -> Outcome {
   }
 }
 
-// Decides what follows an evaluation, and restarts if it's time to.
-fn Search.advance(edit self, best: Trial, is_last: Bool) -> State {
-  proved require @state is :asked(_) and is_point_allowed(best.point, @parameters)
-
-  // On the last evaluation, only a search with notches can restart, if that needs no new point.
-  spec can_restart =
-    not is_last or (varies_notches(old @parameters) and result is not :stopped(:out_of_evaluations))
-  claim @restarts
-    == old @restarts + if (old self).wants_restart(best) and can_restart { 1 } else { 0 }
-
-  // Only a restart replaces the simplex, and it begins at the best point.
-  claim if @restarts == old @restarts {
-    identical(@attempt, old @attempt)
-  } else {
-    @attempt is some(attempt) and identical(attempt.descent().origin, best.point)
-  }
-
-  // It never carries on with a simplex that has collapsed.
-  claim if result is :ready(_) and (old self).is_collapsed() {
-    @restarts > old @restarts or @evaluations + 1 < @opening.size
-  }
-
-  if @opening.get(@evaluations + 1) is some(next_guess) {
-    return if is_last { :stopped(:out_of_evaluations) } else { :ready(next_guess) }
-  }
-
-  has_collapsed = @attempt?.has_collapsed(@options.tolerance) else true
-  if has_collapsed and @reason_not_to_restart(best) is some(reason) { return :stopped(reason) }
-  if is_last and not @varies_notches { return :stopped(:out_of_evaluations) }
-
-  if has_collapsed {
-    // Unless the restart needs a new point, it can be played out without another evaluation.
-    fresh = @attempt_from(best) else never
-    is_over = fresh.has_collapsed(@options.tolerance)
-    if is_last and not is_over and fresh.proposal() is not none {
-      return :stopped(:out_of_evaluations)
-    }
-
-    @attempt = fresh
-    @restarts += 1
-    if is_over { return :stopped(:settled) }
-  }
-
-  point = @attempt?.proposal() else return :stopped(:overflowed)
-  if is_last { :stopped(:out_of_evaluations) } else { :ready(point) }
-}
-
-// Returns none if there's nothing to vary.
-fn Search.attempt_from(self, best: Trial) -> Attempt? {
-  proved require is_point_allowed(best.point, @parameters)
-
-  if @varies_notches {
-    :notched(try NotchedDescent.around(best, @parameters, @history, @options.tolerance))
-  } else {
-    :smooth(try Descent.around(best, @parameters))
-  }
-}
-
-fn Search.reason_not_to_restart(self, best: Trial) -> Stop? {
-  proved require best.point.size == @parameters.size
-
-  if best.score is none { return :no_valid_score }
-  attempt = @attempt else return :settled
-  if attempt.descent().began_near(best.point, @options.tolerance) { return :settled }
-  if @restarts >= @options.max_restarts { :collapsed } else { none }
-}
-
 // What each reason promises. The claims use these terms, which are kept apart from the code above.
 spec fn Search.is_true_reason(self, reason: Stop, best: Trial) -> Bool {
   if @is_opening() {
@@ -410,50 +332,34 @@ spec fn Search.is_true_reason(self, reason: Stop, best: Trial) -> Bool {
   }
 
   match reason {
-    :no_valid_score => @is_collapsed() and best.score is none
-    :settled => @is_collapsed() and best.score is not none and @is_where_it_began(best)
-    :collapsed => @is_unconfirmed(best) and @restarts == @options.max_restarts
-    :out_of_evaluations =>
-      @evaluations == @options.max_evaluations and (not @is_collapsed() or @wants_restart(best))
+    :no_valid_score => @course.is_collapsed(@options) and best.score is none
+    :settled => @course.is_collapsed(@options)
+      and best.score is not none
+      and @course.is_where_it_began(best, @options)
+    :collapsed => @course.is_unconfirmed(best, @options) and @restarts == @options.max_restarts
+    :out_of_evaluations => @evaluations == @options.max_evaluations
+      and (not @course.is_collapsed(@options) or @course.wants_restart(best, @options))
     :overflowed => (@evaluations < @options.max_evaluations or varies_notches(@parameters))
-      and @attempt is some(attempt)
+      and @course.attempt is some(attempt)
       and attempt.proposal() is none
   }
 }
 
 // Whether the start or a guess is still to be tried.
-spec fn Search.is_opening(self) -> Bool { @evaluations < @opening.size }
+spec fn Search.is_opening(self) -> Bool { @evaluations < @course.opening.size }
 
 // After the start, the opening has a point for each guess. They're in order, unless repeats may
 // have been left out.
 internal spec fn Search.opens_with_guesses(self) -> Bool {
   guesses = @options.guesses
   if varies_notches(@parameters) {
-    @opening.size <= 1 + guesses.size and every each in guesses {
-      any point in @opening { stands_for(point, each, @parameters) }
+    @course.opening.size <= 1 + guesses.size and every each in guesses {
+      any point in @course.opening { stands_for(point, each, @parameters) }
     }
   } else {
-    @opening.size == 1 + guesses.size
-      and every i, each in guesses { stands_for(@opening[i + 1], each, @parameters) }
+    @course.opening.size == 1 + guesses.size
+      and every i, each in guesses { stands_for(@course.opening[i + 1], each, @parameters) }
   }
-}
-
-spec fn Search.wants_restart(self, best: Trial) -> Bool {
-  @is_unconfirmed(best) and @restarts < @options.max_restarts
-}
-
-spec fn Search.is_unconfirmed(self, best: Trial) -> Bool {
-  @is_collapsed() and best.score is not none and not @is_where_it_began(best)
-}
-
-spec fn Search.is_collapsed(self) -> Bool {
-  attempt = @attempt else return true
-  attempt.has_collapsed(@options.tolerance)
-}
-
-spec fn Search.is_where_it_began(self, best: Trial) -> Bool {
-  attempt = @attempt else return true
-  are_near(attempt.descent().origin, best.point, @parameters, @options.tolerance)
 }
 
 // Whether these are the points that have been scored, in order.
@@ -462,9 +368,9 @@ internal spec fn Search.has_scored(self, points: [List<F64>]) -> Bool {
 }
 
 internal spec fn Search.keeps_notch_rules(self) -> Bool {
-  if not @varies_notches { return true }
-  (every point: List<F64> { @history.has(point) == was_tried(point, @reports) })
-    and are_distinct(@opening)
+  if not @course.varies_notches { return true }
+  (every point: List<F64> { @course.history.has(point) == was_tried(point, @reports) })
+    and are_distinct(@course.opening)
     and @never_repeats()
     and @has_looked_around()
 }

@@ -1,6 +1,7 @@
 // Notices when a simplex is crawling: it keeps moving, but neither grows nor collapses. In a narrow
 // valley, rounding to settings can spoil every expansion. The limits here were found by experiment.
 
+import ./descent { Descent }
 import ./floats { is_within, is_within_one_float }
 
 // A simplex is steady in a dimension until its width there grows or shrinks by this factor.
@@ -23,23 +24,25 @@ pub type CrawlWatch {
   steady_moves: Size = 0,
 }
 
-pub fn CrawlWatch.new(position: [F64]) -> CrawlWatch {
-  claim result.marks.size == position.size
+pub fn CrawlWatch.new(descent: Descent) -> CrawlWatch {
+  claim result.marks.size == descent.dimensions.size
 
-  CrawlWatch { marks: position.map(coordinate => Mark { coordinate, width: 0.0 }) }
+  CrawlWatch { marks: descent.dimensions.map(each => Mark { coordinate: each.home, width: 0.0 }) }
 }
 
-// Notes where a move has left the simplex's best vertex, and returns whether it's crawling.
-pub fn CrawlWatch.note_move(edit self, position: [F64], width_in: fn(Size) -> F64) -> Bool {
-  proved require position.size == @marks.size
+// Notes where a move has left the simplex, and returns whether it's crawling. This does nothing
+// while a move is under way.
+pub fn CrawlWatch.note_move(edit self, descent: Descent) -> Bool {
+  proved require @marks.size == descent.dimensions.size
 
   claim @marks.size == old @marks.size
 
+  position = descent.simplex.best_position() else return false
   is_overdue = @steady_moves >= most_steady_moves_per_vertex * (position.size + 1)
   if not is_overdue { @steady_moves += 1 }
 
   for i, coordinate in position {
-    width = width_in(i)
+    width = max(descent.simplex.width(i), descent.dimensions[i].axis.parameter.notch else 0.0)
     mark = @marks[i]
     if not (mark.width / steady_factor <= width <= mark.width * steady_factor) {
       @marks[i] = Mark { coordinate, width }

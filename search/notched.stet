@@ -93,7 +93,7 @@ fn NotchedDescent.at_stage(
     stage == :choosing_settings or parameter.notch is none
   })
 
-  watch = CrawlWatch(descent.dimensions.map(each => each.home))
+  watch = CrawlWatch(descent)
   NotchedDescent { descent, stage, watch }
 }
 
@@ -105,7 +105,8 @@ pub fn NotchedDescent.proposal(self) -> List<F64>? {
   if @probe is some(probe) { probe.point } else { @descent.proposal() }
 }
 
-pub fn NotchedDescent.has_collapsed(self, tolerance: F64) -> Bool {
+// This is asked several times for each trial, and is measurably quicker inline.
+pub inline fn NotchedDescent.has_collapsed(self, tolerance: F64) -> Bool {
   if @probe is not none { return false }
   if @is_spent { return true }
   match @stage {
@@ -215,12 +216,7 @@ fn NotchedDescent.enlarge_if_crawling(edit self, best: Trial) {
 
   claim @carries_on_from(old self, best) and @probe is none
 
-  position = @descent.simplex.best_position() else return
-  is_crawling = @watch.note_move(position, i => {
-    max(@descent.simplex.width(i), @descent.dimensions[i].axis.parameter.notch else 0.0)
-  })
-
-  if not is_crawling { return }
+  if not @watch.note_move(@descent) { return }
 
   steps = @enlarged_steps(best)
   stage: Stage = match @stage {
