@@ -42,6 +42,11 @@ fn Course.tell(edit self, latest: Trial, best: Trial, evaluations: Int, toleranc
   }
 
   claim @needs_only_untried(best, tolerance)
+  claim if @varies_notches {
+    every point: List<F64> {
+      @history.has(point) == ((old @history).has(point) or point == latest.point)
+    }
+  }
 
   if @varies_notches { @history.add(latest) }
   if evaluations == @opening.size {
@@ -55,6 +60,9 @@ fn Course.tell(edit self, latest: Trial, best: Trial, evaluations: Int, toleranc
 fn Course.advance(edit self, best: Trial, evaluations: Int, options: Options) -> State {
   proved require is_point_allowed(best.point, @parameters)
   proved require if evaluations < @opening.size { @attempt is none }
+  proved require 0 <= evaluations <= options.max_evaluations and @restarts <= options.max_restarts
+
+  claim if result is :stopped(reason) { @is_true_reason(reason, best, evaluations, options) }
 
   // On the last evaluation, only a search with notches can restart, if that needs no new point.
   spec can_restart = evaluations != options.max_evaluations
@@ -72,6 +80,10 @@ fn Course.advance(edit self, best: Trial, evaluations: Int, options: Options) ->
   // It never carries on with a simplex that has collapsed.
   claim if result is :ready(_) and (old self).is_collapsed(options) {
     @restarts > old @restarts or evaluations < @opening.size
+  }
+
+  claim if (old self).needs_only_untried(best, options.tolerance) {
+    @agrees_with_history(result, best)
   }
 
   // The plan comes before the limit, so that a search which ends on its last evaluation keeps its
@@ -94,6 +106,7 @@ fn Course.plan(self, best: Trial, evaluations: Int, options: Options) -> Plan {
   proved require if evaluations < @opening.size { @attempt is none }
 
   claim (result.restart is not none) == @wants_restart(best, options)
+  claim if @needs_only_untried(best, options.tolerance) { @agrees_with_history(result.state, best) }
   claim result.state is not :asked(_) | :stopped(:out_of_evaluations)
   claim if result.restart is not none and not @varies_notches {
     result.state is :ready(_) | :stopped(:overflowed)
@@ -111,13 +124,11 @@ fn Course.plan(self, best: Trial, evaluations: Int, options: Options) -> Plan {
 
   // With notches, the scores that are already known can take a restart all the way to its collapse.
   fresh = @attempt_from(best, options.tolerance) else never
-  state: State = if fresh.has_collapsed(options.tolerance) {
-    :stopped(:settled)
-  } else {
-    carry_on(fresh)
+  if @varies_notches and fresh.has_collapsed(options.tolerance) {
+    return Plan { state: :stopped(:settled), restart: fresh }
   }
 
-  Plan { state, restart: fresh }
+  Plan { state: carry_on(fresh), restart: fresh }
 }
 
 fn carry_on(attempt: Attempt) -> State {
@@ -152,8 +163,44 @@ fn Course.attempt_from(self, best: Trial, tolerance: F64) -> Attempt? {
 
 // The claims are written in these terms, which are kept apart from the code that they check.
 
+// What each reason promises.
+spec fn Course.is_true_reason(
+  self,
+  reason: Stop,
+  best: Trial,
+  evaluations: Int,
+  options: Options,
+) -> Bool {
+  if evaluations < @opening.size {
+    return reason == :out_of_evaluations and evaluations == options.max_evaluations
+  }
+
+  match reason {
+    :no_valid_score => @is_collapsed(options) and best.score is none
+    :settled =>
+      @is_collapsed(options) and best.score is not none and @is_where_it_began(best, options)
+    :collapsed => @is_unconfirmed(best, options) and @restarts == options.max_restarts
+    :out_of_evaluations => evaluations == options.max_evaluations
+      and (not @is_collapsed(options) or @wants_restart(best, options))
+    :overflowed => (evaluations < options.max_evaluations or varies_notches(@parameters))
+      and @attempt is some(attempt)
+      and attempt.proposal() is none
+  }
+}
+
 spec fn Course.needs_only_untried(self, best: Trial, tolerance: F64) -> Bool {
   if @attempt is some(:notched(notched)) { notched.needs_only_untried(best, @history, tolerance) }
+}
+
+// With notches, a point that it asks for is new, and it has only settled or collapsed if every
+// neighbour of the best point has been tried.
+spec fn Course.agrees_with_history(self, state: State, best: Trial) -> Bool {
+  if @attempt is not some(:notched(_)) { return true }
+  match state {
+    :ready(point) => not @history.has(point)
+    :stopped(:settled | :collapsed) => @history.has_neighbours_of(best.point, @parameters)
+    else => true
+  }
 }
 
 spec fn Course.wants_restart(self, best: Trial, options: Options) -> Bool {

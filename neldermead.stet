@@ -123,9 +123,10 @@ pub type Search {
       and @state is :stopped(_)
       and every parameter in @parameters { is_held(parameter) }
   }
-  claim if @state is :stopped(reason) and @best is some(best) { @is_true_reason(reason, best) }
-  // As a plain claim, this slow proof would have to be redone by each project that adds the
-  // package.
+  claim if @state is :stopped(reason) and @best is some(best) {
+    @course.is_true_reason(reason, best, @evaluations, @options)
+  }
+  // As a plain claim, this would have to be proved again by each project that adds the package.
   claim every pub method {
     if (old self).keeps_notch_rules() { @keeps_notch_rules() }
   }
@@ -325,25 +326,7 @@ fn Search.outcome(self) -> Outcome {
   }
 }
 
-// What each reason promises. The claims use these terms, which are kept apart from the code above.
-spec fn Search.is_true_reason(self, reason: Stop, best: Trial) -> Bool {
-  if @is_opening() {
-    return reason == :out_of_evaluations and @evaluations == @options.max_evaluations
-  }
-
-  match reason {
-    :no_valid_score => @course.is_collapsed(@options) and best.score is none
-    :settled => @course.is_collapsed(@options)
-      and best.score is not none
-      and @course.is_where_it_began(best, @options)
-    :collapsed => @course.is_unconfirmed(best, @options) and @restarts == @options.max_restarts
-    :out_of_evaluations => @evaluations == @options.max_evaluations
-      and (not @course.is_collapsed(@options) or @course.wants_restart(best, @options))
-    :overflowed => (@evaluations < @options.max_evaluations or varies_notches(@parameters))
-      and @course.attempt is some(attempt)
-      and attempt.proposal() is none
-  }
-}
+// The claims are written in these terms, which are kept apart from the code that they check.
 
 // Whether the start or a guess is still to be tried.
 spec fn Search.is_opening(self) -> Bool { @evaluations < @course.opening.size }

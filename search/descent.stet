@@ -43,8 +43,9 @@ pub fn Descent.moving(
   proved require are_sound(parameters) and is_point_allowed(origin.point, parameters)
 
   claim match result {
-    some(descent) =>
-      identical(descent.origin, origin.point) and identical(descent.parameters, parameters)
+    some(descent) => identical(descent.origin, origin.point)
+      and identical(descent.parameters, parameters)
+      and any parameter in parameters { not is_held(parameter) and may_move(parameter) }
     none => every parameter in parameters { is_held(parameter) or not may_move(parameter) }
   }
 
