@@ -15,7 +15,7 @@ type Course {
   history: History,
 }
   claim are_sound(@parameters) and @varies_notches == varies_notches(@parameters)
-  claim @opening.size >= 1 and every point in @opening { is_point_allowed(point, @parameters) }
+  claim @opening.size >= 1 and every point in @opening { is_point_settable(point, @parameters) }
   claim if @attempt is some(attempt) {
     identical(attempt.descent().parameters, @parameters)
       and (attempt is :notched(_)) == @varies_notches
@@ -27,8 +27,8 @@ type Plan { state: State, restart: Attempt? = none }
 
 // Takes a trial, which `best` and `evaluations` already include.
 fn Course.tell(edit self, latest: Trial, best: Trial, evaluations: Int, tolerance: F64) {
-  proved require is_point_allowed(latest.point, @parameters)
-  proved require is_point_allowed(best.point, @parameters)
+  proved require is_point_settable(latest.point, @parameters)
+  proved require is_point_settable(best.point, @parameters)
 
   // Only with notches does an attempt move on to another simplex, which begins at the best point.
   claim if @attempt is some(attempt) {
@@ -58,7 +58,7 @@ fn Course.tell(edit self, latest: Trial, best: Trial, evaluations: Int, toleranc
 
 // Carries out the plan, unless that needs an evaluation and none is left.
 fn Course.advance(edit self, best: Trial, evaluations: Int, options: Options) -> State {
-  proved require is_point_allowed(best.point, @parameters)
+  proved require is_point_settable(best.point, @parameters)
   proved require if evaluations < @opening.size { @attempt is none }
   proved require 0 <= evaluations <= options.max_evaluations and @restarts <= options.max_restarts
 
@@ -102,7 +102,7 @@ fn Course.advance(edit self, best: Trial, evaluations: Int, options: Options) ->
 }
 
 fn Course.plan(self, best: Trial, evaluations: Int, options: Options) -> Plan {
-  proved require is_point_allowed(best.point, @parameters)
+  proved require is_point_settable(best.point, @parameters)
   proved require if evaluations < @opening.size { @attempt is none }
 
   claim (result.restart is not none) == @wants_restart(best, options)
@@ -152,7 +152,7 @@ fn Course.reason_not_to_restart(self, best: Trial, options: Options) -> Stop? {
 
 // Returns none if there's nothing to vary.
 fn Course.attempt_from(self, best: Trial, tolerance: F64) -> Attempt? {
-  proved require is_point_allowed(best.point, @parameters)
+  proved require is_point_settable(best.point, @parameters)
 
   if @varies_notches {
     :notched(try NotchedDescent.around(best, @parameters, @history, tolerance))

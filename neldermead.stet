@@ -15,7 +15,7 @@ import ./search/guess { equal_points_stand_alike, is_usable, point_for, stands_f
 import ./search/history { History, are_distinct, without_repeats }
 import ./search/notched { NotchedDescent }
 import ./search/parameter {
-  are_near, are_sound, is_held, is_neighbour, is_point_allowed, is_sound, varies_notches,
+  are_near, are_sound, is_fixed_by_rule, is_neighbour, is_point_settable, is_sound, varies_notches,
 }
 import ./search/trial { Report, is_best_of, is_earliest_of, was_tried }
 
@@ -104,11 +104,11 @@ pub type Search {
   } else {
     @evaluations < @options.max_evaluations
   }
-  claim if @state is :ready(point) | :asked(point) { is_point_allowed(point, @parameters) }
+  claim if @state is :ready(point) | :asked(point) { is_point_settable(point, @parameters) }
   claim if @evaluations == 0 and @state is :ready(point) | :asked(point) {
     every i, value in point { identical(value, @parameters[i].start) }
   }
-  claim if @best is some(best) { is_point_allowed(best.point, @parameters) }
+  claim if @best is some(best) { is_point_settable(best.point, @parameters) }
   claim identical(@course.parameters, @parameters) and @course.restarts == @restarts
   claim if @is_opening() and @state is :ready(point) | :asked(point) {
     identical(point, @course.opening[@evaluations])
@@ -121,7 +121,7 @@ pub type Search {
   claim if @course.attempt is none and not @is_opening() {
     @evaluations == @course.opening.size
       and @state is :stopped(_)
-      and every parameter in @parameters { is_held(parameter) }
+      and every parameter in @parameters { is_fixed_by_rule(parameter) }
   }
   claim if @state is :stopped(reason) and @best is some(best) {
     @course.is_true_reason(reason, best, @evaluations, @options)
@@ -138,7 +138,7 @@ pub fn minimise<E>(
   score_of: fn([F64]) -> F64 fails E,
   options: Options = Options {},
 ) -> Outcome fails SetupError | E {
-  claim if succeeds { is_point_allowed(result.best.point, parameters) }
+  claim if succeeds { is_point_settable(result.best.point, parameters) }
   claim if succeeds { 1 <= result.evaluations <= options.max_evaluations }
 
   var search = Search(parameters, options)
@@ -205,7 +205,7 @@ fn start_and_guesses(parameters: [Parameter], guesses: [List<F64>]) -> List<List
   claim if succeeds {
     result.size == 1 + guesses.size
       and identical(result[0], parameters.map(parameter => parameter.start))
-      and (every point in result { is_point_allowed(point, parameters) })
+      and (every point in result { is_point_settable(point, parameters) })
       and every i, each in guesses {
         is_usable(each, parameters) and stands_for(result[i + 1], each, parameters)
       }
@@ -215,7 +215,7 @@ fn start_and_guesses(parameters: [Parameter], guesses: [List<F64>]) -> List<List
   spec start = points[0]
   for index, values in guesses {
     invariant points.size == index + 1 and identical(points[0], start)
-    invariant every point in points { is_point_allowed(point, parameters) }
+    invariant every point in points { is_point_settable(point, parameters) }
     invariant every i, each in guesses[..index] {
       is_usable(each, parameters) and stands_for(points[i + 1], each, parameters)
     }
@@ -229,7 +229,7 @@ fn start_and_guesses(parameters: [Parameter], guesses: [List<F64>]) -> List<List
 // Returns the point to evaluate, or none if the search has stopped. Asking again returns the same
 // point until it has a score.
 pub fn Search.ask(edit self) -> List<F64>? {
-  claim if result is some(point) { is_point_allowed(point, @parameters) }
+  claim if result is some(point) { is_point_settable(point, @parameters) }
   claim (result is none) == ((old self).stop_reason() is not none)
   claim if result is some(point) { @state is :asked(asked) and identical(asked, point) }
   claim identical(self, Search { ..old self, state: @state })

@@ -1,7 +1,7 @@
 // Rules about whole searches. This file is only here for its proofs, and users can't import it.
 import ./neldermead { Options, Outcome, Parameter, Search, minimise }
 import ./search/guess { stands_for }
-import ./search/parameter { is_neighbour, is_point_allowed, varies_notches }
+import ./search/parameter { is_neighbour, is_point_settable, varies_notches }
 
 // The scores come from a list, so that these rules hold for any function, even one whose answers
 // change from call to call. All three versions note each point that they're asked to evaluate.
@@ -37,7 +37,7 @@ pub fn by_hand(
 ) -> Outcome {
   claim terminates
   claim if (old asked).is_empty() {
-    every point in asked { is_point_allowed(point, parameters) }
+    every point in asked { is_point_settable(point, parameters) }
   }
 
   // With notches, no point is asked for twice, and the answer's neighbours have all been asked for.

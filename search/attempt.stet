@@ -3,7 +3,7 @@
 import ./descent { Descent }
 import ./history { History }
 import ./notched { NotchedDescent }
-import ./parameter { is_point_allowed }
+import ./parameter { is_point_settable }
 import ./trial { Trial }
 
 // A search is only notched if a notched parameter varies.
@@ -34,7 +34,7 @@ pub fn Attempt.has_collapsed(self, tolerance: F64) -> Bool {
 
 // Takes the trial of the proposal, which `best` and `history` already include.
 pub fn Attempt.tell(edit self, latest: Trial, best: Trial, history: History, tolerance: F64) {
-  proved require is_point_allowed(best.point, @descent().parameters)
+  proved require is_point_settable(best.point, @descent().parameters)
 
   match edit self {
     :smooth(descent) => descent.tell(latest.cost())

@@ -3,7 +3,7 @@
 
 import ./axis { Axis }
 import ./floats { is_within }
-import ./parameter { Parameter, are_near, are_sound, is_held, is_point_allowed }
+import ./parameter { Parameter, are_near, are_sound, is_fixed_by_rule, is_point_settable }
 import ./simplex { Simplex, Vertex }
 import ./trial { Trial }
 
@@ -18,9 +18,10 @@ pub type Descent {
   pub readonly simplex: Simplex,
 }
   claim @simplex.proposal.size == @dimensions.size
-  claim are_sound(@parameters) and is_point_allowed(@origin, @parameters)
-  claim any parameter in @parameters { not is_held(parameter) }
-  claim @dimensions.size > 0 and every each in @dimensions { not is_held(each.axis.parameter) }
+  claim are_sound(@parameters) and is_point_settable(@origin, @parameters)
+  claim any parameter in @parameters { not is_fixed_by_rule(parameter) }
+  claim @dimensions.size > 0
+    and every each in @dimensions { not is_fixed_by_rule(each.axis.parameter) }
   claim every each in @dimensions {
     each.index < @parameters.size and identical(each.axis.parameter, @parameters[each.index])
   }
@@ -28,7 +29,7 @@ pub type Descent {
 // Builds a simplex from `origin` and one step along each axis. Returns none if every parameter is
 // fixed, since there's then nothing to search.
 pub fn Descent.around(origin: Trial, parameters: [Parameter]) -> Descent? {
-  proved require are_sound(parameters) and is_point_allowed(origin.point, parameters)
+  proved require are_sound(parameters) and is_point_settable(origin.point, parameters)
 
   Descent.moving(origin, parameters, 1.0, _ => true)
 }
@@ -40,13 +41,13 @@ pub fn Descent.moving(
   steps: F64,
   may_move: pure fn(Parameter) -> Bool,
 ) -> Descent? {
-  proved require are_sound(parameters) and is_point_allowed(origin.point, parameters)
+  proved require are_sound(parameters) and is_point_settable(origin.point, parameters)
 
   claim match result {
     some(descent) => identical(descent.origin, origin.point)
       and identical(descent.parameters, parameters)
-      and any parameter in parameters { not is_held(parameter) and may_move(parameter) }
-    none => every parameter in parameters { is_held(parameter) or not may_move(parameter) }
+      and any parameter in parameters { not is_fixed_by_rule(parameter) and may_move(parameter) }
+    none => every parameter in parameters { is_fixed_by_rule(parameter) or not may_move(parameter) }
   }
 
   var dimensions = List<Dimension>()
@@ -72,7 +73,7 @@ pub fn Descent.moving(
 
 // Returns the point to evaluate next, or none if the arithmetic has overflowed.
 pub fn Descent.proposal(self) -> List<F64>? {
-  claim if result is some(point) { is_point_allowed(point, @parameters) }
+  claim if result is some(point) { is_point_settable(point, @parameters) }
 
   var point = copy @origin
   for i, dimension in @dimensions {

@@ -1,6 +1,6 @@
 // Whether a guess can be used, and which point to try for it.
 
-import ./parameter { Parameter, are_sound, dial_of, is_allowed, is_in_bounds, is_point_allowed }
+import ./parameter { Parameter, are_sound, bounds_allow, dial_of, is_point_settable, is_settable }
 
 // An index says which parameter's value is at fault, and counts from 0.
 pub type GuessFault = wrong_size | bad_value(Int) | not_a_setting(Int)
@@ -23,7 +23,7 @@ pub fn point_for(guess: [F64], parameters: [Parameter]) -> List<F64> fails Guess
 
   claim succeeds == is_usable(guess, parameters)
   claim if succeeds {
-    is_point_allowed(result, parameters) and stands_for(result, guess, parameters)
+    is_point_settable(result, parameters) and stands_for(result, guess, parameters)
   }
 
   if guess.size != parameters.size { fail :wrong_size }
@@ -32,7 +32,7 @@ pub fn point_for(guess: [F64], parameters: [Parameter]) -> List<F64> fails Guess
   for index, parameter in parameters {
     invariant point.size == index and every i, value in point {
       is_usable_value(guess[i], parameters[i])
-        and is_allowed(value, parameters[i])
+        and is_settable(value, parameters[i])
         and is_as_guessed(value, guess[i], parameters[i])
     }
 
@@ -58,7 +58,7 @@ pub spec fn is_usable(guess: [F64], parameters: [Parameter]) -> Bool {
 }
 
 spec fn is_usable_value(guessed: F64, parameter: Parameter) -> Bool {
-  is_in_bounds(guessed, parameter)
+  bounds_allow(guessed, parameter)
     and if dial_of(parameter) is some(dial) {
       dial.nearest(guessed) is some(setting) and is_as_guessed(setting, guessed, parameter)
     }

@@ -50,8 +50,8 @@ test "tenths that are written as decimals are settings" {
 
 test "a fixed parameter takes only its one value" {
   fixed = Parameter { start: 2.0, step: 0.0, low: 2.0, high: 2.0, notch: F64.nan() }
-  held = Parameter { start: 1.0, step: 1.0, low: 0.0, high: 2.5, notch: 2.0 }
-  expect point_for([2.0, 1.0], [fixed, held]) == [2.0, 1.0]
-  expect point_for([2.5, 1.0], [fixed, held]) fails :bad_value(0)
-  expect point_for([2.0, 2.5], [fixed, held]) fails :not_a_setting(1)
+  one_setting = Parameter { start: 1.0, step: 1.0, low: 0.0, high: 2.5, notch: 2.0 }
+  expect point_for([2.0, 1.0], [fixed, one_setting]) == [2.0, 1.0]
+  expect point_for([2.5, 1.0], [fixed, one_setting]) fails :bad_value(0)
+  expect point_for([2.0, 2.5], [fixed, one_setting]) fails :not_a_setting(1)
 }

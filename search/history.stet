@@ -1,6 +1,6 @@
 // The points that have been scored, so that a search with notches needn't ask for one twice.
 
-import ./parameter { Parameter, are_sound, is_neighbour, is_neighbour_in, is_point_allowed }
+import ./parameter { Parameter, are_sound, is_neighbour, is_neighbour_in, is_point_settable }
 import ./trial { Trial }
 
 pub type History { costs: Map<List<u64>, F64> }
@@ -30,10 +30,10 @@ pub fn History.cost_of(self, point: [F64]) -> F64? {
 
 // Returns a point that's one notch from this one and hasn't been tried, if there is one.
 pub fn History.untried_neighbour(self, point: [F64], parameters: [Parameter]) -> List<F64>? {
-  proved require are_sound(parameters) and is_point_allowed(point, parameters)
+  proved require are_sound(parameters) and is_point_settable(point, parameters)
 
   claim match result {
-    some(neighbour) => is_point_allowed(neighbour, parameters) and not @has(neighbour)
+    some(neighbour) => is_point_settable(neighbour, parameters) and not @has(neighbour)
     none => @has_neighbours_of(point, parameters)
   }
 

@@ -12,7 +12,7 @@ import ./axis { Axis }
 import ./crawl { CrawlWatch }
 import ./descent { Descent }
 import ./history { History }
-import ./parameter { Parameter, are_sound, is_held, is_point_allowed }
+import ./parameter { Parameter, are_sound, is_fixed_by_rule, is_point_settable }
 import ./trial { Trial }
 
 type Stage =
@@ -43,10 +43,11 @@ pub type NotchedDescent {
   is_spent: Bool = false,
 }
   claim @watch.marks.size == @descent.dimensions.size
-  claim @stage == :choosing_settings
-    or any parameter in @descent.parameters { parameter.notch is none and not is_held(parameter) }
+  claim @stage == :choosing_settings or any parameter in @descent.parameters {
+    parameter.notch is none and not is_fixed_by_rule(parameter)
+  }
   claim if @probe is some(probe) {
-    is_point_allowed(probe.point, @descent.parameters)
+    is_point_settable(probe.point, @descent.parameters)
       and probe.from.size == @descent.parameters.size
   }
 
@@ -57,13 +58,13 @@ pub fn NotchedDescent.around(
   history: History,
   tolerance: F64,
 ) -> NotchedDescent? {
-  proved require are_sound(parameters) and is_point_allowed(best.point, parameters)
+  proved require are_sound(parameters) and is_point_settable(best.point, parameters)
 
   claim match result {
     some(notched) => identical(notched.descent.origin, best.point)
       and identical(notched.descent.parameters, parameters)
       and notched.needs_only_untried(best, history, tolerance)
-    none => every parameter in parameters { is_held(parameter) }
+    none => every parameter in parameters { is_fixed_by_rule(parameter) }
   }
 
   var notched = try NotchedDescent.at_stage(:choosing_settings, best, parameters, steps: 1.0)
@@ -78,14 +79,14 @@ fn NotchedDescent.at_stage(
   parameters: [Parameter],
   steps: F64,
 ) -> NotchedDescent? {
-  proved require are_sound(parameters) and is_point_allowed(origin.point, parameters)
+  proved require are_sound(parameters) and is_point_settable(origin.point, parameters)
 
   claim match result {
     some(notched) => identical(notched.descent.origin, origin.point)
       and identical(notched.descent.parameters, parameters)
       and notched.probe is none
     none => every parameter in parameters {
-      is_held(parameter) or (stage != :choosing_settings and parameter.notch is not none)
+      is_fixed_by_rule(parameter) or (stage != :choosing_settings and parameter.notch is not none)
     }
   }
 
@@ -99,7 +100,7 @@ fn NotchedDescent.at_stage(
 
 // Returns the point to evaluate next, or none if the arithmetic has overflowed.
 pub fn NotchedDescent.proposal(self) -> List<F64>? {
-  claim if result is some(point) { is_point_allowed(point, @descent.parameters) }
+  claim if result is some(point) { is_point_settable(point, @descent.parameters) }
   claim if @probe is some(probe) { result is some(point) and identical(point, probe.point) }
 
   if @probe is some(probe) { probe.point } else { @descent.proposal() }
@@ -120,7 +121,7 @@ pub inline fn NotchedDescent.has_collapsed(self, tolerance: F64) -> Bool {
 
 // Takes the proposal's cost. `best` and `history` already include that trial.
 pub fn NotchedDescent.tell(edit self, cost: F64, best: Trial, history: History, tolerance: F64) {
-  proved require is_point_allowed(best.point, @descent.parameters)
+  proved require is_point_settable(best.point, @descent.parameters)
 
   claim @carries_on_from(old self, best) and @needs_only_untried(best, history, tolerance)
 
@@ -135,7 +136,7 @@ pub fn NotchedDescent.tell(edit self, cost: F64, best: Trial, history: History, 
 // Follows a neighbour of `from` that did better, in leaps that double. After one has failed, the
 // next would repeat it, and a new simplex takes over.
 fn NotchedDescent.leap(edit self, from: [F64], best: Trial, history: History) {
-  proved require from.size == best.point.size and is_point_allowed(best.point, @descent.parameters)
+  proved require from.size == best.point.size and is_point_settable(best.point, @descent.parameters)
 
   claim @carries_on_from(old self, best)
   claim if @probe is some(probe) { not history.has(probe.point) }
@@ -156,9 +157,11 @@ fn NotchedDescent.leap(edit self, from: [F64], best: Trial, history: History) {
 // Returns the settings that are twice as far from `from` as `to` is, or as far as the bounds allow.
 // It's none if the arithmetic has overflowed.
 fn twice_as_far(from: [F64], to: [F64], parameters: [Parameter]) -> List<F64>? {
-  proved require are_sound(parameters) and from.size == to.size and is_point_allowed(to, parameters)
+  proved require are_sound(parameters)
+    and from.size == to.size
+    and is_point_settable(to, parameters)
 
-  claim if result is some(point) { is_point_allowed(point, parameters) }
+  claim if result is some(point) { is_point_settable(point, parameters) }
 
   var point = copy to
   for i, parameter in parameters {
@@ -173,7 +176,7 @@ fn twice_as_far(from: [F64], to: [F64], parameters: [Parameter]) -> List<F64>? {
 // Takes the first new point that the simplex proposes, or else an untried neighbour of the best
 // point, or else goes on to refining.
 fn NotchedDescent.find_untried(edit self, best: Trial, history: History, tolerance: F64) {
-  proved require is_point_allowed(best.point, @descent.parameters) and @probe is none
+  proved require is_point_settable(best.point, @descent.parameters) and @probe is none
 
   claim @carries_on_from(old self, best) and @needs_only_untried(best, history, tolerance)
 
@@ -190,7 +193,7 @@ fn NotchedDescent.find_untried(edit self, best: Trial, history: History, toleran
 
 // Gives the simplex the scores that are already known, for as long as it proposes those points.
 fn NotchedDescent.replay_tried(edit self, best: Trial, history: History, tolerance: F64) {
-  proved require is_point_allowed(best.point, @descent.parameters) and @probe is none
+  proved require is_point_settable(best.point, @descent.parameters) and @probe is none
 
   claim @carries_on_from(old self, best) and @probe is none
   claim if not @has_collapsed(tolerance) and @proposal() is some(point) { not history.has(point) }
@@ -212,7 +215,7 @@ fn NotchedDescent.replay_tried(edit self, best: Trial, history: History, toleran
 }
 
 fn NotchedDescent.enlarge_if_crawling(edit self, best: Trial) {
-  proved require is_point_allowed(best.point, @descent.parameters) and @probe is none
+  proved require is_point_settable(best.point, @descent.parameters) and @probe is none
 
   claim @carries_on_from(old self, best) and @probe is none
 

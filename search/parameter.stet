@@ -7,7 +7,7 @@ pub data Parameter {
   start: F64,
   // How far to move at first, and in which direction. The tolerance is a fraction of this too.
   step: F64,
-  // Both bounds are inclusive. If they're equal, the parameter is held fixed and its step and
+  // Both bounds are inclusive. If they're equal, the parameter is fixed and its step and
   // notch are unused.
   low: F64 = -F64.infinity(),
   high: F64 = F64.infinity(),
@@ -23,12 +23,16 @@ pub table Fault     | description: Str {
   bad_notch         | "its notch must be finite, above zero, and large enough to change its start"
 }
 
-// Whether this value is finite and within the bounds. It needn't be a setting.
-pub fn Parameter.allows(self, value: F64) -> Bool { value.is_finite() and @low <= value <= @high }
+// Whether the bounds allow this value, which has to be finite. It needn't be a setting.
+pub fn Parameter.allows(self, value: F64) -> Bool {
+  claim result == bounds_allow(value, self)
+
+  value.is_finite() and @low <= value <= @high
+}
 
 // Whether the start is the only value that it can take.
 pub fn Parameter.is_fixed(self) -> Bool {
-  claim result == is_held(self)
+  claim result == is_fixed_by_rule(self)
 
   @low == @high or (@dial()?.has_one_setting() else false)
 }
@@ -43,12 +47,12 @@ internal fn Parameter.dial(self) -> Dial? {
 
 // Returns the first reason why a search can't start from this parameter, if there is one.
 pub fn Parameter.fault(self) -> Fault? {
-  claim (result == :impossible_bounds) == not any value: F64 { is_in_bounds(value, self) }
+  claim (result == :impossible_bounds) == not any value: F64 { bounds_allow(value, self) }
   claim (result is none) == is_sound(self)
 
   // If any finite number is within the bounds, then the one nearest to 0 is.
   prove if @low <= @high and @low < F64.infinity() and @high > -F64.infinity() {
-    is_in_bounds(F64.clamp(0.0, @low, @high), self)
+    bounds_allow(F64.clamp(0.0, @low, @high), self)
   }
 
   // The tests are worded so that a NaN fails them.
@@ -70,7 +74,7 @@ fn Parameter.can_move_by(self, distance: F64) -> Bool {
 
 // The claims are written in these terms, which are kept apart from the code that they check.
 
-pub spec fn is_in_bounds(value: F64, parameter: Parameter) -> Bool {
+pub spec fn bounds_allow(value: F64, parameter: Parameter) -> Bool {
   parameter.low <= value <= parameter.high and -F64.infinity() < value < F64.infinity()
 }
 
@@ -83,16 +87,16 @@ pub spec fn dial_of(parameter: Parameter) -> Dial? {
   }
 }
 
-// Whether a value is within the bounds, and is a setting if the parameter has a notch.
-pub spec fn is_allowed(value: F64, parameter: Parameter) -> Bool {
-  is_in_bounds(value, parameter) and if dial_of(parameter) is some(dial) { dial.has(value) }
+// Whether the bounds allow a value, and it's a setting if the parameter has a notch.
+pub spec fn is_settable(value: F64, parameter: Parameter) -> Bool {
+  bounds_allow(value, parameter) and if dial_of(parameter) is some(dial) { dial.has(value) }
 }
 
-pub spec fn is_point_allowed(point: [F64], parameters: [Parameter]) -> Bool {
-  point.size == parameters.size and every i, value in point { is_allowed(value, parameters[i]) }
+pub spec fn is_point_settable(point: [F64], parameters: [Parameter]) -> Bool {
+  point.size == parameters.size and every i, value in point { is_settable(value, parameters[i]) }
 }
 
-pub spec fn is_held(parameter: Parameter) -> Bool {
+pub spec fn is_fixed_by_rule(parameter: Parameter) -> Bool {
   parameter.low == parameter.high
     or (dial_of(parameter) is some(dial)
       and (dial.setting_by_rule(-1.0) else dial.start) == dial.start
@@ -100,7 +104,9 @@ pub spec fn is_held(parameter: Parameter) -> Bool {
 }
 
 pub spec fn varies_notches(parameters: [Parameter]) -> Bool {
-  any parameter in parameters { parameter.notch is not none and not is_held(parameter) }
+  any parameter in parameters {
+    parameter.notch is not none and not is_fixed_by_rule(parameter)
+  }
 }
 
 pub spec fn is_neighbour(other: [F64], point: [F64], parameters: [Parameter]) -> Bool {
@@ -123,7 +129,7 @@ pub spec fn are_sound(parameters: [Parameter]) -> Bool {
 
 pub spec fn is_sound(parameter: Parameter) -> Bool {
   Parameter { start, step, low, high, notch } = parameter
-  is_in_bounds(start, parameter)
+  bounds_allow(start, parameter)
     and (low == high or (step.is_finite() and start + step != start and start - step != start))
     and (low == high
       or if notch is some(gap) {

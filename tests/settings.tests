@@ -43,12 +43,12 @@ test "the step and the tolerance are checked even where they won't be used" {
   expect Search([odd], Options { tolerance: 1.0 }) fails :bad_tolerance
 }
 
-test "a parameter whose only setting is its start is held fixed" {
-  held = Parameter { ..odd, high: 2.5 }
-  alone = record([held], at => -at[0])
+test "a parameter whose only setting is its start is fixed" {
+  one_setting = Parameter { ..odd, high: 2.5 }
+  alone = record([one_setting], at => -at[0])
   expect alone.points == [[1.0]] and alone.outcome.stop_reason == :settled
 
-  expect record([held, free], at => (at[1] - 3.0).abs()) == record(
+  expect record([one_setting, free], at => (at[1] - 3.0).abs()) == record(
     [Parameter { ..free, start: 1.0, low: 1.0, high: 1.0 }, free],
     at => (at[1] - 3.0).abs(),
   )
