@@ -17,7 +17,7 @@
 //
 // If the parameter has a notch, the value is then rounded to the nearest setting.
 
-import ./parameter { Parameter, bounds_allow, cut_step, is_settable, is_sound }
+import ./parameter { Parameter, cut_step, is_settable, is_sound }
 
 pub type Axis {
   pub readonly parameter: Parameter,
@@ -34,11 +34,6 @@ pub fn Axis.new(parameter: Parameter) -> Axis {
 // Returns the value that a coordinate stands for, or none if the arithmetic has overflowed.
 pub fn Axis.value_at(self, coordinate: F64) -> F64? {
   claim if result is some(value) and is_sound(@parameter) { is_settable(value, @parameter) }
-  claim if result is some(value)
-      and @parameter.notch is none
-      and @parameter.fault() != :impossible_bounds {
-    bounds_allow(value, @parameter)
-  }
 
   value = @bend(@fold(coordinate))
   if not value.is_finite() { return none }

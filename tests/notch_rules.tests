@@ -4,7 +4,7 @@ import random
 import neldermead { Options, Parameter, Search, Stop, Trial }
 import ./recording { Recording }
 
-// The ticket's rule, for a whole k.
+// The setting that's a whole k notches from the start, as README.md defines it.
 fn setting(parameter: Parameter, notch: F64, k: F64) -> F64? {
   if k == 0.0 { return parameter.start }
   sum = parameter.start + k * notch
