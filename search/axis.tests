@@ -1,4 +1,4 @@
-const infinity = F64.infinity()
+import ../tests/inputs { infinity }
 
 fn axis_for(low: F64, high: F64, step: F64 = 1.0) -> Axis {
   Axis.new(Parameter { start: F64.clamp(0.0, low, high), step, low, high })

@@ -1,6 +1,6 @@
 import random
 
-const infinity = F64.infinity()
+import ../tests/inputs { infinity }
 
 fn unbounded(start: F64, notch: F64) -> Dial {
   Dial { start, notch, low: -infinity, high: infinity }

@@ -1,4 +1,5 @@
-const free = Parameter { start: 0.0, step: 1.0 }
+import ../tests/inputs { free }
+
 const bounded = Parameter { ..free, low: 0.0, high: 10.0 }
 
 test "a smooth value is tried as it is, even on a bound" {

@@ -1,5 +1,4 @@
-const infinity = F64.infinity()
-const nan = F64.nan()
+import ../tests/inputs { infinity, nan }
 
 test "bounds may be missing, one-sided or touching the start" {
   (low, high) = each((-infinity, infinity), (1.0, infinity), (-infinity, 1.0), (0.0, 2.0))

@@ -68,28 +68,28 @@ fn textbook(edit script: Script, corners: [Position]) {
     all.sort_by(vertex => vertex.cost)
     centre = List.filled_by(n, i => all[..n].sum(vertex => vertex.position[i]) / F64(n))
     worst = all[n]
-    reflected = script.evaluate(mix(centre, worst.position, -1.0))
+    reflected = script.evaluate(blend(centre, worst.position, -1.0))
     if all[0].cost <= reflected.cost < all[n - 1].cost {
       all[n] = reflected
     } else if reflected.cost < all[0].cost {
-      expanded = script.evaluate(mix(centre, reflected.position, chi))
+      expanded = script.evaluate(blend(centre, reflected.position, chi))
       all[n] = if expanded.cost < reflected.cost { expanded } else { reflected }
     } else {
       is_outside = reflected.cost < worst.cost
       target = if is_outside { reflected } else { worst }
-      inner = script.evaluate(mix(centre, target.position, gamma))
+      inner = script.evaluate(blend(centre, target.position, gamma))
       if inner.cost < target.cost or (is_outside and inner.cost == target.cost) {
         all[n] = inner
       } else {
         for i in 1..=n {
-          all[i] = script.evaluate(mix(all[0].position, all[i].position, 0.5))
+          all[i] = script.evaluate(blend(all[0].position, all[i].position, 0.5))
         }
       }
     }
   }
 }
 
-fn mix(a: Position, b: Position, share_of_b: F64) -> Position {
+fn blend(a: Position, b: Position, share_of_b: F64) -> Position {
   List.filled_by(a.size, i => (1.0 - share_of_b) * a[i] + share_of_b * b[i])
 }
 

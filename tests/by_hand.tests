@@ -1,8 +1,6 @@
 // Driving a search with `ask` and `tell`, as a user of the package would.
 import neldermead { NotAsked, Options, Parameter, Search, SetupError, Trial }
-
-const free = Parameter { start: 0.0, step: 1.0 }
-const nan = F64.nan()
+import ./inputs { free, nan }
 
 fn search_after(scores: [F64], options: Options = Options {}) -> Search {
   var search = Search([free, free], options)

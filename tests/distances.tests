@@ -2,9 +2,8 @@
 import random
 
 import neldermead { Options, Parameter }
+import ./inputs { whole }
 import ./recording { record }
-
-const whole = Parameter { start: 0.0, step: 1.0, notch: 1.0 }
 
 test "one parameter goes a million notches" {
   run = record([whole], at => (at[0] - 1_000_000.3).powi(2))

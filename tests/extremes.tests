@@ -3,11 +3,9 @@ import random
 import sim
 
 import neldermead { Options, Parameter, Search, Trial, minimise }
+import ./inputs { any_number, sizes }
 
-const sizes = [0.0, 5e-324, 1e-300, 0.1, 1.0, 1.0000000000000002, 3.0, 1e16, 1e308, F64.max_value()]
 const odd_scores = [F64.nan(), F64.infinity(), -F64.infinity(), 0.0, -0.0, F64.max_value()]
-
-fn any_number() -> F64 { sim.one_of(sizes) * sim.one_of([1.0, -1.0]) }
 
 fn any_sound_parameter() -> Parameter {
   ordered = [any_number(), any_number(), any_number()].sorted()

@@ -2,6 +2,7 @@
 import random
 
 import neldermead { Options, Parameter, Search }
+import ./inputs { free }
 
 // Returns the points after the start that build the first simplex.
 fn first_steps(parameters: [Parameter]) -> List<List<F64>> {
@@ -24,10 +25,7 @@ test "a parameter that's within a step of a bound stays put while another moves"
 }
 
 test "a start that's tiny beside its step isn't rounded to the bound" {
-  parameters = [
-    Parameter { start: 0.0, step: 1.0 },
-    Parameter { start: 1e-40, step: 1.0, low: 0.0 },
-  ]
+  parameters = [free, Parameter { start: 1e-40, step: 1.0, low: 0.0 }]
   expect first_steps(parameters) == [[1.0, 1e-40], [0.0, 1.0]]
 }
 

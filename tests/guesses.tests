@@ -2,11 +2,10 @@
 import random
 
 import neldermead { Options, Outcome, Parameter, Search, Stop, Trial, minimise }
+import ./inputs { free, nan, up_to_10, whole }
 import ./recording { record }
 
-const free = Parameter { start: 0.0, step: 1.0 }
-const count = Parameter { start: 0.0, step: 2.0, low: 0.0, high: 20.0, notch: 1.0 }
-const nan = F64.nan()
+const up_to_20 = Parameter { ..whole, step: 2.0, low: 0.0, high: 20.0 }
 const three_guesses = Options { guesses: [[-10.0], [20.0], [30.0]] }
 
 fn two_dips(at: [F64]) -> F64 { min((at[0] - 1.0).powi(2) + 1.0, (at[0] - 20.25).powi(2)) }
@@ -52,7 +51,7 @@ test "it goes on from the earlier of two guesses that tie" {
 }
 
 test "the first step turns back from a guess that's on a bound" {
-  run = record([count], count_score, Options { guesses: [[20.0]] })
+  run = record([up_to_20], count_score, Options { guesses: [[20.0]] })
   expect run.points[..3] == [[0.0], [20.0], [18.0]]
   expect run.outcome.stop_reason == :settled and run.outcome.best.point == [19.0]
 }
@@ -71,12 +70,15 @@ test "a guess with the wrong number of values is refused before anything is trie
 
 test "guesses are checked last, and the first at fault is reported, even beyond the limit" {
   options = Options { max_evaluations: 0, guesses: [[0.0], [0.0], [2.5], [21.0]] }
-  expect Search([Parameter { ..count, step: 0.0 }], options) fails :bad_parameter(0, :bad_step)
-  expect Search([count], options) fails :no_evaluations_allowed
+  expect Search([Parameter { ..up_to_20, step: 0.0 }], options) fails :bad_parameter(0, :bad_step)
+  expect Search([up_to_20], options) fails :no_evaluations_allowed
 
   one_trial = Options { ..options, max_evaluations: 1 }
-  expect Search([count], one_trial) fails :bad_guess(2, :not_a_setting(0))
-  expect Search([Parameter { ..count, notch: none }], one_trial) fails :bad_guess(3, :bad_value(0))
+  expect Search([up_to_20], one_trial) fails :bad_guess(2, :not_a_setting(0))
+  expect Search([Parameter { ..up_to_20, notch: none }], one_trial) fails :bad_guess(
+    3,
+    :bad_value(0),
+  )
 }
 
 test "a smooth search asks for a guess even if it's a repeat" {
@@ -92,14 +94,14 @@ test "with notches, a repeat is passed over, however it's written" {
 }
 
 test "with notches, a step that lands on a guess reuses its score" {
-  run = record([count], count_score, Options { guesses: [[12.0], [20.0], [18.0]] })
+  run = record([up_to_20], count_score, Options { guesses: [[12.0], [20.0], [18.0]] })
   expect run.outcome.stop_reason == :settled and run.outcome.best.point == [19.0]
   expect not run.has_repeats()
 }
 
 test "if the guesses leave nothing new to try, it isn't out of evaluations" {
   options = Options { max_evaluations: 2, guesses: [[1.0], [1.0], [0.0]] }
-  run = record([Parameter { ..count, high: 1.0 }], count_score, options)
+  run = record([Parameter { ..up_to_20, high: 1.0 }], count_score, options)
   expect run.outcome.stop_reason == :settled and run.outcome.best.point == [1.0]
 }
 
@@ -119,11 +121,7 @@ test "with nothing to vary, the guesses are still asked for" {
 }
 
 test "guesses are tried in turn beside a notched parameter, a fixed one and a smooth one" {
-  parameters = [
-    Parameter { ..free, low: 0.0, high: 10.0, notch: 1.0 },
-    Parameter { ..free, start: 2.0, low: 2.0, high: 2.0 },
-    free,
-  ]
+  parameters = [up_to_10, Parameter { ..free, start: 2.0, low: 2.0, high: 2.0 }, free]
 
   guesses: List<List<F64>> = [[10.0, 2.0, 1.0], [5.0, 2.0, 3.0], [10.0, 2.0, 1.0]]
   options = Options { tolerance: 0.01, guesses }

@@ -1,8 +1,7 @@
 // The limits that README.md warns of. The first answer in each test is a poor one, and is as built.
 import neldermead { Options, Parameter, Trial }
+import ./inputs { free, whole }
 import ./recording { record }
-
-const free = Parameter { start: 0.0, step: 1.0 }
 
 fn far_bowl(at: [F64]) -> F64 { (at[0] - 9.0).powi(2) + (at[1] / 10_000.0 - 1.0).powi(2) }
 
@@ -50,7 +49,7 @@ fn diagonal_valley(at: [F64]) -> F64 {
 }
 
 test "a better setting on the diagonal is missed, unless it's guessed" {
-  parameters = [Parameter { ..free, notch: 1.0 }; 2]
+  parameters = [whole; 2]
   plain = record(parameters, diagonal_valley).outcome
   expect plain.stop_reason == :settled and plain.evaluations == 6
   expect plain.best == Trial { point: [0.0, 0.0], score: 400.0 }
@@ -63,7 +62,7 @@ test "a better setting on the diagonal is missed, unless it's guessed" {
 
 test "a perfect fit loses if it scores minus infinity" {
   options = Options { guesses: [[7.0]] }
-  run = record([Parameter { ..free, notch: 1.0 }], at => (at[0] - 7.0).abs().ln(), options)
+  run = record([whole], at => (at[0] - 7.0).abs().ln(), options)
   expect run.outcome.stop_reason == :settled and run.points.size == 8
   expect run.outcome.best == Trial { point: [6.0], score: 0.0 }
 }

@@ -1,7 +1,6 @@
 // The convenience calls, and that they agree with a search that's driven by hand.
 import neldermead { Options, Parameter, Search, minimise }
-
-const free = Parameter { start: 0.0, step: 1.0 }
+import ./inputs { free }
 
 fn bowl(point: [F64]) -> F64 { (point[0] - 3.0).powi(2) + (point[1] + 2.0).powi(2) }
 

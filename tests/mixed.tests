@@ -2,17 +2,15 @@
 import random
 
 import neldermead { Options, Parameter, minimise }
+import ./inputs { free, up_to_10 }
 import ./recording { record }
-
-const count = Parameter { start: 0.0, step: 1.0, low: 0.0, high: 10.0, notch: 1.0 }
-const free = Parameter { start: 0.0, step: 1.0 }
 
 fn long_bowl(at: [F64], best_count: F64, distance: F64) -> F64 {
   (at[0] - best_count).powi(2) + (at[1] / distance - 1.0).powi(2) + (at[2] - 2.5).powi(2)
 }
 
 test "one of two smooth parameters goes a million steps" {
-  run = record([count, free, free], at => long_bowl(at, 0.0, 1e6))
+  run = record([up_to_10, free, free], at => long_bowl(at, 0.0, 1e6))
   best = run.outcome.best.point
   expect run.outcome.stop_reason == :settled and run.points.size <= 2000
   expect best[0] == 0.0 and best[1].is_near(1e6, 1.0) and best[2].is_near(2.5, 0.001)
@@ -20,7 +18,7 @@ test "one of two smooth parameters goes a million steps" {
 
 test "it goes 10,000 steps, at a tight tolerance or a loose one" {
   options = Options { tolerance: each(1e-6, 0.01) }
-  run = record([count, free, free], at => long_bowl(at, 5.0, 1e4), options)
+  run = record([up_to_10, free, free], at => long_bowl(at, 5.0, 1e4), options)
   best = run.outcome.best.point
   expect run.outcome.stop_reason == :settled and run.points.size <= 2000
   expect best[0] == 5.0 and best[1].is_near(1e4, 1.0)
@@ -28,7 +26,7 @@ test "it goes 10,000 steps, at a tight tolerance or a loose one" {
 
 test "it finds the bottom of a long bowl, whatever the count's start, step and best setting" {
   set_time_limit(120s)
-  first = Parameter { ..count, start: F64(each(0..=10)), step: F64(each(1..=3)) }
+  first = Parameter { ..up_to_10, start: F64(each(0..=10)), step: F64(each(1..=3)) }
   best_count = F64(each(0..=10))
   distance = each(1e4, 1e6)
   run = record([first, free, free], at => long_bowl(at, best_count, distance))
@@ -41,7 +39,7 @@ test "it hasn't settled until it has tried one step from the answer in each smoo
   x = Parameter { ..free, start: F64(each(-8..=8)) }
   y = Parameter { ..free, start: F64(each(-8..=8)) }
   run = record(
-    [count, x, y],
+    [up_to_10, x, y],
     at => at[0].powi(2) + 100.0 * (at[2] - at[1].powi(2)).powi(2) + (1.0 - at[1]).powi(2),
     Options { tolerance: 0.01, max_restarts: 100 },
   )

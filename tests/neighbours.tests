@@ -2,14 +2,13 @@
 import random
 
 import neldermead { Options, Parameter, Stop }
+import ./inputs { free, whole }
 import ./recording { record }
 
-const whole = Parameter { start: 0.0, step: 1.0, notch: 1.0 }
-
 test "a count and a smooth parameter are tuned together" {
-  count = Parameter { start: 3.0, step: 2.0, low: 1.0, high: 20.0, notch: 1.0 }
+  turns = Parameter { start: 3.0, step: 2.0, low: 1.0, high: 20.0, notch: 1.0 }
   smooth = Parameter { start: 1.0, step: 0.5, low: 0.0, high: 10.0 }
-  run = record([count, smooth], at => (at[0] - 7.3).powi(2) + (at[1] - 2.345).powi(2))
+  run = record([turns, smooth], at => (at[0] - 7.3).powi(2) + (at[1] - 2.345).powi(2))
   x = run.outcome.best.point[1]
   expect run.outcome.best.point[0] == 7.0 and x.is_near(2.345, 0.001)
   expect run.points.has([6.0, x]) and run.points.has([8.0, x]) and not run.has_repeats()
@@ -57,11 +56,9 @@ test "a smooth parameter isn't left behind when the settings have been chosen" {
 
 test "with both kinds, it hasn't settled until a fresh simplex confirms the smooth parameter" {
   (max_restarts, reason) = each((0, Stop.collapsed), (1, Stop.settled))
-  outcome = record(
-    [whole, Parameter { start: 0.0, step: 1.0 }],
-    at => { at[0].abs() + (at[1] - 0.4).powi(2) },
-    Options { max_restarts },
-  ).outcome
+  outcome = record([whole, free], at => { at[0].abs() + (at[1] - 0.4).powi(2) }, Options {
+    max_restarts,
+  }).outcome
 
   expect outcome.stop_reason == reason and outcome.restarts == max_restarts
 }

@@ -2,6 +2,7 @@
 import random
 
 import neldermead { Options, Parameter, Search, Stop, Trial }
+import ./inputs { any_number, sizes }
 import ./recording { Recording }
 
 // The setting that's a whole k notches from the start, as README.md defines it.
@@ -128,16 +129,12 @@ test "the rules hold for ordinary dials" (seed: u16) {
   expect expect_rules_with_guesses(parameters, edit rng) != :overflowed
 }
 
-const sizes = [0.0, 5e-324, 1e-300, 0.1, 1.0, 1.0000000000000002, 3.0, 1e16, 1e308, F64.max_value()]
-
-fn any_number(edit rng: random.Rng) -> F64 { sizes[rng.below(10)] * [1.0, -1.0][rng.below(2)] }
-
 test "the rules hold for extreme dials" (seed: u16) {
   var rng = random.new(seed)
   parameters = List.filled_by(1 + rng.below(3), _ => {
-    ordered = List.filled_by(3, _ => any_number(edit rng)).sorted()
+    ordered = List.filled_by(3, _ => any_number()).sorted()
     least = max(ordered[1].abs() * F64.epsilon(), 5e-324)
-    step = any_number(edit rng)
+    step = any_number()
     Parameter {
       start: ordered[1],
       step: max(step.abs(), least).copysign(step),

@@ -2,6 +2,7 @@
 import random
 
 import neldermead { Options, Parameter, minimise }
+import ./inputs { free }
 
 fn rosenbrock(point: [F64]) -> F64 {
   var total = 0.0
@@ -55,7 +56,7 @@ test "it works around a region of invalid scores, even from a start inside it" {
 test "with noisy scores, it still gets close and stops by itself" {
   var rng = random.new(each(1, 2, 3))
   outcome = minimise(
-    [Parameter { start: 0.0, step: 1.0 }; 2],
+    [free; 2],
     point => {
       (point[0] - 3.0).powi(2) + (point[1] - 3.0).powi(2) + 0.01 * rng.float()
     },
@@ -120,9 +121,8 @@ test "a step that only reaches the next float still finds the minimum" {
   alone = minimise([time], point => (point[0] - 1.8e18 - 1e6).abs())
   expect alone.best.point[0].is_near(1.8e18 + 1e6, 256.0)
 
-  paired = minimise([time, Parameter { start: 0.0, step: 1.0 }], point => {
-    (point[0] - 1.8e18 - 1e6).abs() + (point[1] - 3.0).powi(2)
-  })
+  paired =
+    minimise([time, free], point => { (point[0] - 1.8e18 - 1e6).abs() + (point[1] - 3.0).powi(2) })
 
   expect paired.best.point[0].is_near(1.8e18 + 1e6, 256.0)
   expect paired.best.point[1].is_near(3.0, 1e-4)
@@ -130,7 +130,7 @@ test "a step that only reaches the next float still finds the minimum" {
 
 // The best time is an odd number of floats from the start.
 test "a parameter that has run out of floats doesn't stop another from being searched" {
-  parameters = [Parameter { start: 1.8e18, step: 512.0 }, Parameter { start: 0.0, step: 1.0 }]
+  parameters = [Parameter { start: 1.8e18, step: 512.0 }, free]
   time = 1.8e18 + 256.0
   outcome = minimise(parameters, at => ((at[0] - time) / 512.0).powi(2) + (at[1] - 0.4).powi(2))
   expect outcome.best.point[0] == time and outcome.best.point[1].is_near(0.4, 1e-5)
@@ -143,8 +143,8 @@ test "it finds the bottom of a bowl however coarse one parameter is" {
   var rng = random.new(each(0..20))
   start = [1.0, -1.8e18, 3e-200][rng.below(3)]
   gap = start.nextafter(2.0 * start) - start
-  parameters = [Parameter { start, step: F64(floats) * gap }][..]
-    + List.filled(1 + rng.below(2), Parameter { start: 0.0, step: 1.0 })
+  parameters =
+    [Parameter { start, step: F64(floats) * gap }][..] + List.filled(1 + rng.below(2), free)
   targets = parameters.map(each => each.start + each.step * 10.0 * rng.float())
   outcome = minimise(parameters, point => {
     var total = 0.0

@@ -3,10 +3,8 @@
 import random
 
 import neldermead { Options, Parameter, minimise }
+import ./inputs { free, up_to_10 }
 import ./recording { record }
-
-const count = Parameter { start: 0.0, step: 1.0, low: 0.0, high: 10.0, notch: 1.0 }
-const free = Parameter { start: 0.0, step: 1.0 }
 
 // A power of 2 makes a bowl, and a power of 1 makes a funnel.
 fn dip(at: [F64], best_count: F64, power: Int) -> F64 {
@@ -16,7 +14,7 @@ fn dip(at: [F64], best_count: F64, power: Int) -> F64 {
 test "it stops soon after it finds the bottom, when the count's best setting is on a bound" {
   (tolerance, distance, trials) = each((0.1, 0.1, 150), (1e-6, 0.001, 400))
   power = each(2, 1)
-  parameters = [Parameter { ..count, start: 7.0 }, Parameter { ..free, start: 5.0 }]
+  parameters = [Parameter { ..up_to_10, start: 7.0 }, Parameter { ..free, start: 5.0 }]
   run = record(parameters, at => dip(at, 10.0, power), Options { tolerance })
   best = run.outcome.best.point
   expect run.outcome.stop_reason == :settled and run.points.size <= trials
@@ -27,7 +25,7 @@ test "it stops soon, wherever it starts and whichever setting is best" {
   set_time_limit(120s)
   (tolerance, distance, trials) = each((0.1, 0.1, 250), (1e-6, 0.001, 600))
   power = each(2, 1)
-  first = Parameter { ..count, start: F64(each(0..=10)) }
+  first = Parameter { ..up_to_10, start: F64(each(0..=10)) }
   for start in 1..=10 {
     for best_count in 0..=10 {
       parameters = [first, Parameter { ..free, start: F64(start) }]
@@ -45,7 +43,7 @@ test "it doesn't keep refining one parameter while the scores tie in another" (s
   set_time_limit(120s)
   var rng = random.new(seed)
   for _ in 0..10 {
-    kinds = [free, count] + List.filled_by(rng.below(2), _ => [free, count][rng.below(2)])
+    kinds = [free, up_to_10] + List.filled_by(rng.below(2), _ => [free, up_to_10][rng.below(2)])
     parameters = kinds.map(kind => {
       Parameter { ..kind, start: F64(rng.below(11)), step: [0.5, 1.0, 2.0, -3.0][rng.below(4)] }
     })
@@ -73,7 +71,7 @@ test "it doesn't keep refining one parameter while the scores tie in another" (s
 // x's step is 100,000 times too long, so the valley is far narrower than the tolerance.
 test "it still follows a narrow valley between two smooth parameters" {
   run = record(
-    [count, free, free],
+    [up_to_10, free, free],
     at => {
       at[0].powi(2) + 100.0 * (1e5 * at[1] - at[2]).powi(2) + (at[2] - 8.0).powi(2)
     },

@@ -1,10 +1,10 @@
 // A search that varies a notched parameter only asks for new points, and ends when there are none.
 import neldermead { Options, Parameter, Stop }
+import ./inputs { speed, whole }
 import ./recording { record }
 
-const whole = Parameter { start: 0.0, step: 1.0, notch: 1.0 }
 const switch = Parameter { ..whole, low: 0.0, high: 1.0 }
-const speed = Parameter { start: 1500.0, step: 100.0, low: 0.0, high: 3000.0, notch: 25.0 }
+const notched_speed = Parameter { ..speed, notch: 25.0 }
 
 const endless = Options {
   tolerance: 0.0,
@@ -15,21 +15,22 @@ const endless = Options {
 fn speed_score(point: [F64]) -> F64 { (point[0] - 410.0).powi(2) }
 
 test "it finds a speed in steps of 25, and the tolerance makes no difference" {
-  run = record([speed], speed_score)
+  run = record([notched_speed], speed_score)
   expect run.points[1] == [1600.0] and not run.has_repeats()
   expect run.points.has([375.0]) and run.points.has([425.0])
   expect run.outcome.best.point == [400.0] and run.outcome.best.score == 100.0
   expect run.outcome.stop_reason == :settled
-  expect record([speed], speed_score, Options { tolerance: each(0.0, 0.05, 0.9) }) == run
-  expect record([speed], speed_score, Options { max_restarts: 0 }).outcome.best.point == [400.0]
+  expect record([notched_speed], speed_score, Options { tolerance: each(0.0, 0.05, 0.9) }) == run
+  expect record([notched_speed], speed_score, Options { max_restarts: 0 }).outcome.best.point
+    == [400.0]
 }
 
 test "it's only out of evaluations if it had a new point to ask for" {
-  run = record([speed], speed_score)
-  expect record([speed], speed_score, Options { max_evaluations: run.points.size }) == run
+  run = record([notched_speed], speed_score)
+  expect record([notched_speed], speed_score, Options { max_evaluations: run.points.size }) == run
 
   max_evaluations = each(1..run.points.size)
-  short = record([speed], speed_score, Options { max_evaluations })
+  short = record([notched_speed], speed_score, Options { max_evaluations })
   expect short.outcome.stop_reason == :out_of_evaluations
   expect short.points == run.points[..max_evaluations]
 }

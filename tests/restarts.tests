@@ -1,6 +1,5 @@
 import neldermead { Options, Parameter, Search, minimise }
-
-const free = Parameter { start: 0.0, step: 1.0 }
+import ./inputs { free }
 
 fn dip(point: [F64]) -> F64 { (point[0] - 3.3).powi(2) }
 

@@ -2,9 +2,9 @@
 import random
 
 import neldermead { Options, Parameter, Search, minimise }
+import ./inputs { free }
 import ./recording { record }
 
-const free = Parameter { start: 0.0, step: 1.0 }
 const odd = Parameter { start: 1.0, step: 0.5, low: 0.0, high: 10.0, notch: 2.0 }
 
 test "an unusable notch is refused before anything is tried" {

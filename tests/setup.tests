@@ -1,7 +1,6 @@
 // What a search assumes when it isn't told, and what it says about a setup that it refuses.
 import neldermead { Fault, Options, Parameter, Search, SetupError, minimise }
-
-const free = Parameter { start: 0.0, step: 1.0 }
+import ./inputs { free }
 
 test "the defaults are the ones that README.md gives" {
   documented = Options { tolerance: 1e-6, max_evaluations: 10_000, max_restarts: 3, guesses: [] }

@@ -1,8 +1,7 @@
 // Which reason a search gives for stopping.
 import neldermead { Options, Parameter, Stop, minimise }
+import ./inputs { free, nan }
 
-const free = Parameter { start: 0.0, step: 1.0 }
-const nan = F64.nan()
 const no_restarts = Options { max_restarts: 0 }
 
 // A flat function, but for a hole at one of the first points, where the simplex then collapses.

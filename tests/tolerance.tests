@@ -2,10 +2,8 @@
 import random
 
 import neldermead { Options, Parameter, Search, minimise }
+import ./inputs { free, speed }
 import ./recording { record }
-
-const free = Parameter { start: 0.0, step: 1.0 }
-const speed = Parameter { start: 1500.0, step: 100.0, low: 0.0, high: 3000.0 }
 
 fn speed_score(point: [F64]) -> F64 { (point[0] - 400.0).powi(2) }
 

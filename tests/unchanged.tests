@@ -4,8 +4,9 @@
 import random
 
 import neldermead { Options, Outcome, Parameter, Search }
+import ./inputs { whole }
 
-fn any_parameter(edit rng: random.Rng) -> Parameter {
+fn recorded_parameter(edit rng: random.Rng) -> Parameter {
   start = 20.0 * rng.float() - 10.0
   Parameter {
     start,
@@ -57,7 +58,7 @@ fn hash_of_500_searches(kind: Kind, has_guesses: Bool = false) -> u64 {
     parameters = List.filled_by(rng.below(4) + if kind == :mixed { 2 } else { 1 }, _ => {
       has_notch = kind == :notched or (kind == :mixed and rng.below(2) == 0)
       notch = if has_notch { [0.1, 0.5, 2.0][rng.below(3)] } else { none }
-      Parameter { ..any_parameter(edit rng), notch }
+      Parameter { ..recorded_parameter(edit rng), notch }
     })
 
     options = Options {
@@ -134,7 +135,7 @@ test "searches of a funnel of equal slopes go as they were recorded" {
   var hash: u64 = 0
   for start in [0.0, 1.0, 2.0, 3.0] {
     for far in [1e5, 5e5, -1e6] {
-      parameters = [Parameter { start: 0.0, step: 1.0, notch: 1.0 }, Parameter { start, step: 1.0 }]
+      parameters = [whole, Parameter { start, step: 1.0 }]
       _ = hashed_run(edit hash, parameters, Options {}, at => {
         (at[0] - far).abs() + (at[1] - far / 2.0).abs()
       })
@@ -152,7 +153,7 @@ test "200 short searches go as they were recorded, under every limit on evaluati
   for _ in 0..200 {
     parameters = List.filled_by(rng.below(3), _ => {
       notch = if rng.below(2) == 0 { 2.0 } else { none }
-      Parameter { ..any_parameter(edit rng), notch }
+      Parameter { ..recorded_parameter(edit rng), notch }
     })
 
     guesses = if rng.below(2) == 0 { any_guesses(parameters, edit rng) } else { [] }
