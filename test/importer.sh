@@ -24,7 +24,7 @@ import local/neldermead { Parameter, Search, minimise }
 
 data Jammed {}
 
-fn bowl(point: [F64]) -> F64 { point.sum(value => (value - 3.0).powi(2)) }
+fn score_of(point: [F64]) -> F64 { point.sum(value => (value - 3.0).powi(2)) }
 
 fn main() {
   claim never panics
@@ -32,9 +32,9 @@ fn main() {
 
   parameters = [Parameter { start: 0.0, step: 1.0, low: 0.0, high: 2.0 }]
   var search = Search(parameters)
-  if search.ask() is some(point) { search.tell(bowl(point)) }
-  _ = search.run(point => if bowl(point) < 2.0 { fail Jammed {} } else { bowl(point) }) catch _ {}
-  if search.run(bowl) != minimise(parameters, bowl) { fail Jammed {} }
+  if search.ask() is some(point) { search.tell(score_of(point)) }
+  _ = search.run(point => if score_of(point) < 2.0 { fail Jammed {} } else { score_of(point) }) catch _ {}
+  if search.run(score_of) != minimise(parameters, score_of) { fail Jammed {} }
 }
 END
 stet prove

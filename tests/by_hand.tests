@@ -1,6 +1,7 @@
 // Driving a search with `ask` and `tell`, as a user of the package would.
 import neldermead { NotAsked, Options, Parameter, Search, SetupError, Trial }
 import ./inputs { free, nan }
+import ./scores { plain_bowl }
 
 fn search_after(scores: [F64], options: Options = Options {}) -> Search {
   var search = Search([free, free], options)
@@ -14,9 +15,7 @@ fn search_after(scores: [F64], options: Options = Options {}) -> Search {
 
 test "it finds the bottom of a bowl" {
   var search = Search([free, free])
-  while search.ask() is some(point) {
-    search.tell((point[0] - 3.0).powi(2) + (point[1] + 2.0).powi(2))
-  }
+  while search.ask() is some(point) { search.tell(plain_bowl(point)) }
 
   best = search.best else panic("points were evaluated")
   expect best.point[0].is_near(3.0, 1e-5) and best.point[1].is_near(-2.0, 1e-5)

@@ -2,32 +2,28 @@
 import random
 
 import neldermead { Options, Parameter }
-import ./inputs { whole }
+import ./inputs { free, whole }
 import ./recording { record }
+import ./scores { Shape, basin }
 
 test "one parameter goes a million notches" {
-  run = record([whole], at => (at[0] - 1_000_000.3).powi(2))
+  run = record([whole], at => basin(:bowl, at, [1_000_000.3]))
   expect run.outcome.best.point == [1_000_000.0] and run.points.size <= 150
 }
 
 test "two parameters go a thousand notches" {
-  run = record([whole, whole], at => (at[0] - 1000.3).powi(2) + (at[1] + 500.2).powi(2))
+  run = record([whole, whole], at => basin(:bowl, at, [1000.3, -500.2]))
   expect run.outcome.best.point == [1000.0, -500.0] and run.points.size <= 400
 }
 
 // With three or more, the first simplex usually collapses within a notch or two of the start.
 test "several parameters go 100,000 notches, to the bottom of a bowl or a funnel" {
   size = each(3, 5)
-  power = each(1, 2)
+  shape = each(Shape.funnel, Shape.bowl)
   var rng = random.new(each(0..6))
   targets = List.filled_by(size, _ => 2e5 * rng.float() - 1e5)
   weights = List.filled_by(size, _ => F64.pow(10.0, 2.0 * rng.float() - 1.0))
-  run = record(List.filled(size, whole), point => {
-    var total = 0.0
-    for i, target in targets { total += weights[i] * (point[i] - target).abs().powi(power) }
-    total
-  })
-
+  run = record(List.filled(size, whole), at => basin(shape, at, targets, weights))
   expect run.outcome.best.point == targets.map(target => target.round())
   expect run.outcome.stop_reason == :settled and run.points.size <= 400 * size
 }
@@ -46,21 +42,17 @@ test "it doesn't crawl along a crease, whichever kind of parameter runs along it
   var rng = random.new(each(0..50))
   targets = List.filled_by(2, _ => 1e5 * (2.0 * rng.float() - 1.0))
   weights = List.filled_by(2, _ => F64.pow(10.0, 2.0 * rng.float() - 1.0))
-  run = record([whole, second], at => {
-    weights[0] * (at[0] - targets[0]).abs() + weights[1] * (at[1] - targets[1]).abs()
-  })
-
+  run = record([whole, second], at => basin(:funnel, at, targets, weights))
   expect run.outcome.best.point[0] == targets[0].round()
   expect run.outcome.best.point[1].is_near(targets[1], 0.5) and run.points.size <= 800
 }
 
 // The simplex lies across the crease. It's dozens of notches wide that way, but only one along it.
 test "a simplex that's wide in one parameter doesn't walk notch by notch in another" {
-  run = record([whole, Parameter { ..whole, step: 30.0 }], at => {
-    1.967733137692317 * (at[0] - 57259.360464303456).abs()
-      + 0.1537203055913368 * (at[1] - 5904.383406327196).abs()
-  })
-
+  targets = [57259.360464303456, 5904.383406327196]
+  weights = [1.967733137692317, 0.1537203055913368]
+  parameters = [whole, Parameter { ..whole, step: 30.0 }]
+  run = record(parameters, at => basin(:funnel, at, targets, weights))
   expect run.outcome.best.point == [57259.0, 5904.0] and run.points.size <= 500
 }
 
@@ -75,10 +67,7 @@ test "nor does it crawl beside a smooth parameter, or along one" {
   )
 
   parameters = [Parameter { ..whole, step: steps[0] }, Parameter { start: 0.0, step: steps[1] }]
-  run = record(parameters, at => {
-    weights[0] * (at[0] - targets[0]).abs() + weights[1] * (at[1] - targets[1]).abs()
-  })
-
+  run = record(parameters, at => basin(:funnel, at, targets, weights))
   expect run.outcome.best.point[0] == targets[0].round()
   expect run.outcome.best.point[1].is_near(targets[1], 0.001) and run.points.size <= 800
 }
@@ -87,12 +76,7 @@ test "nor does it crawl beside a smooth parameter, or along one" {
 test "it doesn't walk from neighbour to neighbour" {
   targets = [79442.54214212169, 32994.5401669916, 73929.97010732334]
   weights = [1.082597644365499, 0.2242339681338136, 0.73632390861066]
-  run = record(List.filled(3, whole), point => {
-    var total = 0.0
-    for i, target in targets { total += weights[i] * (point[i] - target).abs().sqrt() }
-    total
-  })
-
+  run = record(List.filled(3, whole), at => basin(:cusp, at, targets, weights))
   expect run.outcome.best.point == targets.map(target => target.round())
   expect run.outcome.stop_reason == :settled and run.points.size <= 1200
 }
@@ -115,11 +99,7 @@ test "it follows a better neighbour a long way, as far as the last setting" {
 
 // The simplex grows into a needle along the diagonal, and then moves sideways a notch at a time.
 test "a long, thin simplex doesn't creep sideways" {
-  run = record(
-    [whole, Parameter { start: 2.0, step: 1.0 }],
-    at => (at[0] - 1e5).abs() + (at[1] - 5e4).abs(),
-  )
-
+  run = record([whole, Parameter { ..free, start: 2.0 }], at => basin(:funnel, at, [1e5, 5e4]))
   best = run.outcome.best.point
   expect run.outcome.stop_reason == :settled and run.points.size <= 800
   expect best[0] == 1e5 and best[1].is_near(5e4, 0.001)
@@ -131,7 +111,7 @@ test "it doesn't crawl in a funnel of equal slopes, wherever it starts and the b
   first = Parameter { ..whole, start: F64(each(0..4)) }
   second = Parameter { ..whole, start: F64(each(0..4)), notch: each(none, 1.0) }
   bottom = [each(-1e6, 5e5, 1e6), each(-1e6, 5e5, 1e6)]
-  run = record([first, second], at => (at[0] - bottom[0]).abs() + (at[1] - bottom[1]).abs())
+  run = record([first, second], at => basin(:funnel, at, bottom))
   expect run.outcome.stop_reason == :settled and run.points.size <= 800
   expect run.outcome.best.score is some(score) and score < 1e-5
 }

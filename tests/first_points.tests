@@ -3,6 +3,7 @@ import random
 
 import neldermead { Options, Parameter, Search }
 import ./inputs { free }
+import ./scores { basin }
 
 // Returns the points after the start that build the first simplex.
 fn first_steps(parameters: [Parameter]) -> List<List<F64>> {
@@ -66,11 +67,11 @@ fn expect_steps_from(origin: [F64], edit search: Search) {
       }
     }
 
-    search.tell(bowl(point))
+    search.tell(bowl_at_ones(point))
   }
 }
 
-fn bowl(point: [F64]) -> F64 { point.sum(value => (value - 1.0).powi(2)) }
+fn bowl_at_ones(point: [F64]) -> F64 { basin(:bowl, point, point.map(_ => 1.0)) }
 
 test "each simplex begins with a step along each free parameter, in order" (seed: u16) {
   var rng = random.new(seed)
@@ -78,12 +79,12 @@ test "each simplex begins with a step along each free parameter, in order" (seed
   var search = Search(parameters, Options { tolerance: 0.05 })
   start = search.ask() else panic("a search begins with its start")
   expect start == parameters.map(parameter => parameter.start)
-  search.tell(bowl(start))
+  search.tell(bowl_at_ones(start))
   expect_steps_from(start, edit search)
 
   while search.ask() is some(point) {
     restarts = search.restarts
-    search.tell(bowl(point))
+    search.tell(bowl_at_ones(point))
     if search.restarts > restarts and search.best is some(best) {
       expect_steps_from(best.point, edit search)
     }

@@ -4,13 +4,13 @@ import random
 import neldermead { Options, Outcome, Parameter, Search, Stop, Trial, minimise }
 import ./inputs { free, nan, up_to_10, whole }
 import ./recording { record }
+import ./scores { Jammed, basin }
 
 const up_to_20 = Parameter { ..whole, step: 2.0, low: 0.0, high: 20.0 }
 const three_guesses = Options { guesses: [[-10.0], [20.0], [30.0]] }
 
 fn two_dips(at: [F64]) -> F64 { min((at[0] - 1.0).powi(2) + 1.0, (at[0] - 20.25).powi(2)) }
-fn count_score(at: [F64]) -> F64 { (at[0] - 19.2).powi(2) }
-fn bowl(at: [F64]) -> F64 { (at[0] - 3.0).powi(2) + (at[1] - 5.0).powi(2) }
+fn bowl_near_19(at: [F64]) -> F64 { basin(:bowl, at, [19.2]) }
 
 test "a guess leads to the deeper dip, and going there isn't a restart" {
   expect record([free], two_dips).outcome.best.point[0].is_near(1.0, 0.001)
@@ -29,8 +29,11 @@ test "it's out of evaluations if the limit comes before the last guess" {
 }
 
 test "a poor guess costs one evaluation, and changes nothing else" {
-  plain = record([free, free], bowl)
-  run = record([free, free], bowl, Options { guesses: [[100.0, 100.0]] })
+  plain = record([free, free], at => basin(:bowl, at, [3.0, 5.0]))
+  run = record([free, free], at => basin(:bowl, at, [3.0, 5.0]), Options {
+    guesses: [[100.0, 100.0]],
+  })
+
   expect run.points[1] == [100.0, 100.0] and run.points[..1] + run.points[2..] == plain.points
   expect run.outcome.best == plain.outcome.best
   expect run.outcome.stop_reason == plain.outcome.stop_reason
@@ -51,7 +54,7 @@ test "it goes on from the earlier of two guesses that tie" {
 }
 
 test "the first step turns back from a guess that's on a bound" {
-  run = record([up_to_20], count_score, Options { guesses: [[20.0]] })
+  run = record([up_to_20], bowl_near_19, Options { guesses: [[20.0]] })
   expect run.points[..3] == [[0.0], [20.0], [18.0]]
   expect run.outcome.stop_reason == :settled and run.outcome.best.point == [19.0]
 }
@@ -89,19 +92,19 @@ test "a smooth search asks for a guess even if it's a repeat" {
 test "with notches, a repeat is passed over, however it's written" {
   tenths = Parameter { ..free, notch: 0.1 }
   guesses: List<List<F64>> = [[-0.0], [0.3], [5.0], [3.0 * 0.1], [0.0], [2.0], [5.0]]
-  run = record([tenths], count_score, Options { guesses })
+  run = record([tenths], bowl_near_19, Options { guesses })
   expect run.points[..5] == [[0.0], [3.0 * 0.1], [5.0], [2.0], [6.0]] and not run.has_repeats()
 }
 
 test "with notches, a step that lands on a guess reuses its score" {
-  run = record([up_to_20], count_score, Options { guesses: [[12.0], [20.0], [18.0]] })
+  run = record([up_to_20], bowl_near_19, Options { guesses: [[12.0], [20.0], [18.0]] })
   expect run.outcome.stop_reason == :settled and run.outcome.best.point == [19.0]
   expect not run.has_repeats()
 }
 
 test "if the guesses leave nothing new to try, it isn't out of evaluations" {
   options = Options { max_evaluations: 2, guesses: [[1.0], [1.0], [0.0]] }
-  run = record([Parameter { ..up_to_20, high: 1.0 }], count_score, options)
+  run = record([Parameter { ..up_to_20, high: 1.0 }], bowl_near_19, options)
   expect run.outcome.stop_reason == :settled and run.outcome.best.point == [1.0]
 }
 
@@ -131,8 +134,6 @@ test "guesses are tried in turn beside a notched parameter, a fixed one and a sm
   expect run.outcome.stop_reason == :settled and run.outcome.best.point == [6.0, 2.0, 2.0]
   expect run.outcome.evaluations == 25 and run.outcome.restarts == 0
 }
-
-data Jammed {}
 
 test "a run that fails at a guess asks for it again when it's resumed" {
   var search = Search([free], three_guesses)

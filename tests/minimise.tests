@@ -1,20 +1,17 @@
 // The convenience calls, and that they agree with a search that's driven by hand.
 import neldermead { Options, Parameter, Search, minimise }
 import ./inputs { free }
-
-fn bowl(point: [F64]) -> F64 { (point[0] - 3.0).powi(2) + (point[1] + 2.0).powi(2) }
-
-data Jammed {}
+import ./scores { Jammed, plain_bowl }
 
 test "it returns the best point, why it stopped and how many calls it made" {
   var calls = 0
   outcome = minimise([free, free], point => {
     calls += 1
-    bowl(point)
+    plain_bowl(point)
   })
 
   expect outcome.best.point[0].is_near(3.0, 1e-5) and outcome.best.point[1].is_near(-2.0, 1e-5)
-  expect outcome.best.score == bowl(outcome.best.point)
+  expect outcome.best.score == plain_bowl(outcome.best.point)
   expect outcome.stop_reason == :settled and outcome.evaluations == calls
 }
 
@@ -33,17 +30,17 @@ test "a run whose function fails keeps its best point, and can be resumed" {
   var search = Search([free, free]), scores = List<F64>()
   expect search.run(point => {
     if scores.size == calls_before_jam { fail Jammed {} }
-    scores.push(bowl(point))
-    bowl(point)
+    scores.push(plain_bowl(point))
+    plain_bowl(point)
   }) fails Jammed {}
 
   expect search.best?.score == scores.min() and search.evaluations == calls_before_jam
-  expect search.run(bowl) == minimise([free, free], bowl)
+  expect search.run(plain_bowl) == minimise([free, free], plain_bowl)
 }
 
 test "running a search that has stopped calls nothing" {
   var search = Search([free, free])
-  first = search.run(bowl)
+  first = search.run(plain_bowl)
   expect search.run(_ => panic("it has stopped")) == first
 }
 
@@ -53,7 +50,7 @@ test "by hand gives the same points as minimise" (noise: [F64], is_bounded: Bool
   options = Options { tolerance: 0.01, max_evaluations: 1 + Int(extra) }
   var automatic = List<List<F64>>()
   outcome = minimise(parameters, point => {
-    score = bowl(point) + (noise.get(automatic.size) else 0.0)
+    score = plain_bowl(point) + (noise.get(automatic.size) else 0.0)
     automatic.push(point)
     score
   }, options)
@@ -61,7 +58,7 @@ test "by hand gives the same points as minimise" (noise: [F64], is_bounded: Bool
   var search = Search(parameters, options), by_hand = List<List<F64>>()
   while search.ask() is some(point) {
     expect search.ask() == point
-    search.tell(bowl(point) + (noise.get(by_hand.size) else 0.0))
+    search.tell(plain_bowl(point) + (noise.get(by_hand.size) else 0.0))
     by_hand.push(point)
   }
 

@@ -4,9 +4,10 @@ import random
 import neldermead { Options, Parameter, minimise }
 import ./inputs { free, up_to_10 }
 import ./recording { record }
+import ./scores { Shape, any_bowl_or_funnel, basin, rosenbrock }
 
 fn long_bowl(at: [F64], best_count: F64, distance: F64) -> F64 {
-  (at[0] - best_count).powi(2) + (at[1] / distance - 1.0).powi(2) + (at[2] - 2.5).powi(2)
+  basin(:bowl, [at[0], at[1] / distance, at[2]], [best_count, 1.0, 2.5])
 }
 
 test "one of two smooth parameters goes a million steps" {
@@ -38,11 +39,10 @@ test "it finds the bottom of a long bowl, whatever the count's start, step and b
 test "it hasn't settled until it has tried one step from the answer in each smooth parameter" {
   x = Parameter { ..free, start: F64(each(-8..=8)) }
   y = Parameter { ..free, start: F64(each(-8..=8)) }
-  run = record(
-    [up_to_10, x, y],
-    at => at[0].powi(2) + 100.0 * (at[2] - at[1].powi(2)).powi(2) + (1.0 - at[1]).powi(2),
-    Options { tolerance: 0.01, max_restarts: 100 },
-  )
+  run = record([up_to_10, x, y], at => at[0].powi(2) + rosenbrock(at[1..]), Options {
+    tolerance: 0.01,
+    max_restarts: 100,
+  })
 
   expect run.outcome.stop_reason == :settled
   var stepped = run.outcome.best.point
@@ -52,16 +52,6 @@ test "it hasn't settled until it has tried one step from the answer in each smoo
 
 // One parameter's part of a score, which is 0 at `bottom`, and 1 at `width` from there.
 data Term { parameter: Parameter, bottom: F64, width: F64 }
-
-// A power of 2 makes a bowl, and a power of 1 makes a funnel.
-fn total(terms: [Term], power: Int, at: [F64]) -> F64 {
-  var sum = 0.0
-  for i, term in terms {
-    sum += ((at[i] - term.bottom) / term.width).abs().powi(power)
-  }
-
-  sum
-}
 
 // The numbers are round, since those are the ones that lead a simplex into a cycle of moves.
 test "it doesn't crawl to the bottom of any bowl or funnel" (seed: u16) {
@@ -87,9 +77,12 @@ test "it doesn't crawl to the bottom of any bowl or funnel" (seed: u16) {
     rng.shuffle(edit terms)
 
     // In a funnel of three smooth parameters, the method can stall, with or without notches.
-    power = if smooth_count == 3 { 2 } else { 1 + rng.below(2) }
-    outcome = minimise(terms.map(term => term.parameter), at => total(terms, power, at))
+    shape = if smooth_count == 3 { Shape.bowl } else { any_bowl_or_funnel(edit rng) }
+    bottom = terms.map(term => term.bottom)
+    widths = terms.map(term => term.width)
+    outcome =
+      minimise(terms.map(term => term.parameter), at => basin(shape, at, bottom, widths: widths))
     expect outcome.stop_reason == :settled and outcome.evaluations <= 250 * terms.size.pow(2)
-    expect outcome.best.score is some(score) and score < F64.powi(1e-5, power)
+    expect outcome.best.score is some(score) and score < shape.height(1e-5)
   }
 }

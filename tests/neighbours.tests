@@ -4,11 +4,12 @@ import random
 import neldermead { Options, Parameter, Stop }
 import ./inputs { free, whole }
 import ./recording { record }
+import ./scores { basin }
 
 test "a count and a smooth parameter are tuned together" {
   turns = Parameter { start: 3.0, step: 2.0, low: 1.0, high: 20.0, notch: 1.0 }
   smooth = Parameter { start: 1.0, step: 0.5, low: 0.0, high: 10.0 }
-  run = record([turns, smooth], at => (at[0] - 7.3).powi(2) + (at[1] - 2.345).powi(2))
+  run = record([turns, smooth], at => basin(:bowl, at, [7.3, 2.345]))
   x = run.outcome.best.point[1]
   expect run.outcome.best.point[0] == 7.0 and x.is_near(2.345, 0.001)
   expect run.points.has([6.0, x]) and run.points.has([8.0, x]) and not run.has_repeats()
@@ -41,25 +42,17 @@ test "a smooth parameter isn't left behind when the settings have been chosen" {
     Parameter { ..whole, start: -17.0 },
   ]
 
-  point = record(
-    parameters,
-    at => {
-      5.497882989047975 * (at[0] + 1.6572786491008173).powi(2)
-        + 0.10207932475698797 * (at[1] + 4.7874350805089385).powi(2)
-        + 5.712484716809017 * (at[2] - 19.1788596050146).powi(2)
-    },
-    Options { max_restarts: each(0, 3) },
-  ).outcome.best.point
-
+  targets = [-1.6572786491008173, -4.7874350805089385, 19.1788596050146]
+  weights = [5.497882989047975, 0.10207932475698797, 5.712484716809017]
+  options = Options { max_restarts: each(0, 3) }
+  point = record(parameters, at => basin(:bowl, at, targets, weights), options).outcome.best.point
   expect point[0] == -2.0 and point[1].is_near(-4.787435, 1e-5) and point[2] == 19.0
 }
 
 test "with both kinds, it hasn't settled until a fresh simplex confirms the smooth parameter" {
   (max_restarts, reason) = each((0, Stop.collapsed), (1, Stop.settled))
-  outcome = record([whole, free], at => { at[0].abs() + (at[1] - 0.4).powi(2) }, Options {
-    max_restarts,
-  }).outcome
-
+  options = Options { max_restarts }
+  outcome = record([whole, free], at => at[0].abs() + (at[1] - 0.4).powi(2), options).outcome
   expect outcome.stop_reason == reason and outcome.restarts == max_restarts
 }
 
@@ -79,12 +72,7 @@ test "it finds the bottom of any bowl of whole numbers and smooth ones" (seed: u
 
   targets = parameters.map(_ => 40.0 * rng.float() - 20.0)
   weights = parameters.map(_ => F64.pow(10.0, 2.0 * rng.float() - 1.0))
-  outcome = record(parameters, point => {
-    var total = 0.0
-    for i, target in targets { total += weights[i] * (point[i] - target).powi(2) }
-    total
-  }).outcome
-
+  outcome = record(parameters, at => basin(:bowl, at, targets, weights)).outcome
   expect outcome.stop_reason == :settled
   for i, target in targets {
     if parameters[i].notch is none {

@@ -3,15 +3,7 @@ import random
 
 import neldermead { Options, Parameter, minimise }
 import ./inputs { free }
-
-fn rosenbrock(point: [F64]) -> F64 {
-  var total = 0.0
-  for i in 1..point.size {
-    total += 100.0 * (point[i] - point[i - 1].powi(2)).powi(2) + (1.0 - point[i - 1]).powi(2)
-  }
-
-  total
-}
+import ./scores { basin, rosenbrock }
 
 test "it follows Rosenbrock's valley" {
   (size, budget) = each((2, 400), (4, 1200), (8, 4000))
@@ -55,13 +47,9 @@ test "it works around a region of invalid scores, even from a start inside it" {
 
 test "with noisy scores, it still gets close and stops by itself" {
   var rng = random.new(each(1, 2, 3))
-  outcome = minimise(
-    [free; 2],
-    point => {
-      (point[0] - 3.0).powi(2) + (point[1] - 3.0).powi(2) + 0.01 * rng.float()
-    },
-    Options { tolerance: 0.01 },
-  )
+  outcome = minimise([free; 2], at => basin(:bowl, at, [3.0, 3.0]) + 0.01 * rng.float(), Options {
+    tolerance: 0.01,
+  })
 
   expect outcome.best.point.all(value => value.is_near(3.0, 0.2)) and outcome.evaluations < 300
 }
@@ -106,12 +94,8 @@ test "it finds a minimum however many steps away that is" {
   })
 
   targets = parameters.map(each => each.start * F64.pow(10.0, decades - 3.0 * rng.float()))
-  outcome = minimise(parameters, point => {
-    var total = 0.0
-    for i, target in targets { total += (point[i].abs().ln() - target.abs().ln()).powi(2) }
-    total
-  })
-
+  bottom = targets.map(target => target.abs().ln())
+  outcome = minimise(parameters, at => basin(:bowl, at.map(value => value.abs().ln()), bottom))
   for i, target in targets { expect (outcome.best.point[i] / target).is_near(1.0, 1e-4) }
 }
 
@@ -121,8 +105,7 @@ test "a step that only reaches the next float still finds the minimum" {
   alone = minimise([time], point => (point[0] - 1.8e18 - 1e6).abs())
   expect alone.best.point[0].is_near(1.8e18 + 1e6, 256.0)
 
-  paired =
-    minimise([time, free], point => { (point[0] - 1.8e18 - 1e6).abs() + (point[1] - 3.0).powi(2) })
+  paired = minimise([time, free], at => (at[0] - 1.8e18 - 1e6).abs() + (at[1] - 3.0).powi(2))
 
   expect paired.best.point[0].is_near(1.8e18 + 1e6, 256.0)
   expect paired.best.point[1].is_near(3.0, 1e-4)
@@ -132,7 +115,7 @@ test "a step that only reaches the next float still finds the minimum" {
 test "a parameter that has run out of floats doesn't stop another from being searched" {
   parameters = [Parameter { start: 1.8e18, step: 512.0 }, free]
   time = 1.8e18 + 256.0
-  outcome = minimise(parameters, at => ((at[0] - time) / 512.0).powi(2) + (at[1] - 0.4).powi(2))
+  outcome = minimise(parameters, at => basin(:bowl, at, [time, 0.4], widths: [512.0, 1.0]))
   expect outcome.best.point[0] == time and outcome.best.point[1].is_near(0.4, 1e-5)
 }
 
@@ -146,12 +129,8 @@ test "it finds the bottom of a bowl however coarse one parameter is" {
   parameters =
     [Parameter { start, step: F64(floats) * gap }][..] + List.filled(1 + rng.below(2), free)
   targets = parameters.map(each => each.start + each.step * 10.0 * rng.float())
-  outcome = minimise(parameters, point => {
-    var total = 0.0
-    for i, target in targets { total += ((point[i] - target) / parameters[i].step).powi(2) }
-    total
-  })
-
+  steps = parameters.map(each => each.step)
+  outcome = minimise(parameters, at => basin(:bowl, at, targets, widths: steps))
   expect outcome.best.point[0] == targets[0]
   for i in 1..targets.size { expect outcome.best.point[i].is_near(targets[i], 1e-5) }
 }

@@ -5,17 +5,13 @@ import random
 import neldermead { Options, Parameter, minimise }
 import ./inputs { free, up_to_10 }
 import ./recording { record }
-
-// A power of 2 makes a bowl, and a power of 1 makes a funnel.
-fn dip(at: [F64], best_count: F64, power: Int) -> F64 {
-  (at[0] - best_count).abs().powi(power) + at[1].abs().powi(power)
-}
+import ./scores { Shape, any_bowl_or_funnel, basin }
 
 test "it stops soon after it finds the bottom, when the count's best setting is on a bound" {
   (tolerance, distance, trials) = each((0.1, 0.1, 150), (1e-6, 0.001, 400))
-  power = each(2, 1)
+  shape = each(Shape.bowl, Shape.funnel)
   parameters = [Parameter { ..up_to_10, start: 7.0 }, Parameter { ..free, start: 5.0 }]
-  run = record(parameters, at => dip(at, 10.0, power), Options { tolerance })
+  run = record(parameters, at => basin(shape, at, [10.0, 0.0]), Options { tolerance })
   best = run.outcome.best.point
   expect run.outcome.stop_reason == :settled and run.points.size <= trials
   expect best[0] == 10.0 and best[1].is_near(0.0, distance)
@@ -24,12 +20,15 @@ test "it stops soon after it finds the bottom, when the count's best setting is 
 test "it stops soon, wherever it starts and whichever setting is best" {
   set_time_limit(120s)
   (tolerance, distance, trials) = each((0.1, 0.1, 250), (1e-6, 0.001, 600))
-  power = each(2, 1)
+  shape = each(Shape.bowl, Shape.funnel)
   first = Parameter { ..up_to_10, start: F64(each(0..=10)) }
   for start in 1..=10 {
     for best_count in 0..=10 {
       parameters = [first, Parameter { ..free, start: F64(start) }]
-      run = record(parameters, at => dip(at, F64(best_count), power), Options { tolerance })
+      run = record(parameters, at => basin(shape, at, [F64(best_count), 0.0]), Options {
+        tolerance,
+      })
+
       best = run.outcome.best.point
       expect run.outcome.stop_reason == :settled and run.points.size <= trials
       expect best[0] == F64(best_count) and best[1].is_near(0.0, distance)
@@ -50,17 +49,9 @@ test "it doesn't keep refining one parameter while the scores tie in another" (s
 
     bottoms = kinds.map(kind => if kind == free { 0.0 } else { 0.5 * F64(rng.below(21)) })
     weights = List.filled_by(kinds.size, i => if i > 0 and rng.below(4) == 0 { 0.0 } else { 1.0 })
-    power = 1 + rng.below(2)
+    shape = any_bowl_or_funnel(edit rng)
     tolerance = [0.1, 0.01, 1e-6][rng.below(3)]
-    outcome = minimise(
-      parameters,
-      point => {
-        var total = 0.0
-        for i, bottom in bottoms { total += weights[i] * (point[i] - bottom).abs().powi(power) }
-        total
-      },
-      Options { tolerance },
-    )
+    outcome = minimise(parameters, at => basin(shape, at, bottoms, weights), Options { tolerance })
 
     // A smooth parameter with no effect can drift, and so use up the restarts.
     expect outcome.stop_reason is :settled | :collapsed and outcome.evaluations <= 300 * kinds.size

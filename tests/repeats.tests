@@ -2,6 +2,7 @@
 import neldermead { Options, Parameter, Stop }
 import ./inputs { speed, whole }
 import ./recording { record }
+import ./scores { basin }
 
 const switch = Parameter { ..whole, low: 0.0, high: 1.0 }
 const notched_speed = Parameter { ..speed, notch: 25.0 }
@@ -12,25 +13,25 @@ const endless = Options {
   max_restarts: 1_000_000_000,
 }
 
-fn speed_score(point: [F64]) -> F64 { (point[0] - 410.0).powi(2) }
+fn bowl_at_410(point: [F64]) -> F64 { basin(:bowl, point, [410.0]) }
 
 test "it finds a speed in steps of 25, and the tolerance makes no difference" {
-  run = record([notched_speed], speed_score)
+  run = record([notched_speed], bowl_at_410)
   expect run.points[1] == [1600.0] and not run.has_repeats()
   expect run.points.has([375.0]) and run.points.has([425.0])
   expect run.outcome.best.point == [400.0] and run.outcome.best.score == 100.0
   expect run.outcome.stop_reason == :settled
-  expect record([notched_speed], speed_score, Options { tolerance: each(0.0, 0.05, 0.9) }) == run
-  expect record([notched_speed], speed_score, Options { max_restarts: 0 }).outcome.best.point
+  expect record([notched_speed], bowl_at_410, Options { tolerance: each(0.0, 0.05, 0.9) }) == run
+  expect record([notched_speed], bowl_at_410, Options { max_restarts: 0 }).outcome.best.point
     == [400.0]
 }
 
 test "it's only out of evaluations if it had a new point to ask for" {
-  run = record([notched_speed], speed_score)
-  expect record([notched_speed], speed_score, Options { max_evaluations: run.points.size }) == run
+  run = record([notched_speed], bowl_at_410)
+  expect record([notched_speed], bowl_at_410, Options { max_evaluations: run.points.size }) == run
 
   max_evaluations = each(1..run.points.size)
-  short = record([notched_speed], speed_score, Options { max_evaluations })
+  short = record([notched_speed], bowl_at_410, Options { max_evaluations })
   expect short.outcome.stop_reason == :out_of_evaluations
   expect short.points == run.points[..max_evaluations]
 }
@@ -43,9 +44,9 @@ test "an overflow on the last evaluation leaves no new point to ask for" {
 
 test "a restart that needs a new point isn't counted if there's no evaluation left for it" {
   parameters = [Parameter { ..whole, step: 7.0 }]
-  needed = record(parameters, speed_score, Options { max_restarts: 0 }).points.size
+  needed = record(parameters, bowl_at_410, Options { max_restarts: 0 }).points.size
   spare = each(0, 1)
-  outcome = record(parameters, speed_score, Options { max_evaluations: needed + spare }).outcome
+  outcome = record(parameters, bowl_at_410, Options { max_evaluations: needed + spare }).outcome
   expect outcome.stop_reason == :out_of_evaluations and outcome.restarts == spare
 }
 

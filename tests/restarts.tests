@@ -1,7 +1,8 @@
 import neldermead { Options, Parameter, Search, minimise }
 import ./inputs { free }
+import ./scores { basin }
 
-fn dip(point: [F64]) -> F64 { (point[0] - 3.3).powi(2) }
+fn one_dip(point: [F64]) -> F64 { basin(:bowl, point, [3.3]) }
 
 // A sharp, bent valley whose lowest score is 0. A simplex tends to collapse partway along it.
 fn crease(point: [F64]) -> F64 {
@@ -13,7 +14,7 @@ fn crease(point: [F64]) -> F64 {
 // Returns a search that has just rebuilt its simplex for the first time.
 fn restarted() -> Search {
   var search = Search([free])
-  while search.restarts == 0 and search.ask() is some(point) { search.tell(dip(point)) }
+  while search.restarts == 0 and search.ask() is some(point) { search.tell(one_dip(point)) }
   search
 }
 
@@ -46,14 +47,14 @@ test "it restarts no more often than it's allowed to" {
   max_restarts = each(0, 1, 5)
   var search = Search([free], Options { max_restarts })
   while search.ask() is some(point) {
-    search.tell(dip([point[0] - 2.0 * F64(search.restarts)]) - 100.0 * F64(search.restarts))
+    search.tell(one_dip([point[0] - 2.0 * F64(search.restarts)]) - 100.0 * F64(search.restarts))
   }
 
   expect search.restarts == max_restarts and search.stop_reason() == :collapsed
 }
 
 test "a restart isn't counted if there's no evaluation left for it" {
-  outcome = minimise([free], dip, Options { max_evaluations: restarted().evaluations })
+  outcome = minimise([free], one_dip, Options { max_evaluations: restarted().evaluations })
   expect outcome.restarts == 0 and outcome.stop_reason == :out_of_evaluations
 }
 

@@ -4,12 +4,9 @@ import random
 import neldermead { Options, Parameter, Search, minimise }
 import ./inputs { free, speed }
 import ./recording { record }
+import ./scores { basin, rosenbrock }
 
-fn speed_score(point: [F64]) -> F64 { (point[0] - 400.0).powi(2) }
-
-fn valley_score(at: [F64]) -> F64 {
-  100.0 * (at[1] - at[0].powi(2)).powi(2) + (1.0 - at[0]).powi(2)
-}
+fn bowl_at_400(point: [F64]) -> F64 { basin(:bowl, point, [400.0]) }
 
 test "a tolerance of 5 rpm is refused before anything is tried" {
   options = Options { tolerance: 5.0 }
@@ -18,7 +15,7 @@ test "a tolerance of 5 rpm is refused before anything is tried" {
   var calls = 0
   expect minimise([speed], point => {
     calls += 1
-    speed_score(point)
+    bowl_at_400(point)
   }, options) fails :bad_tolerance
 
   expect calls == 0
@@ -27,11 +24,7 @@ test "a tolerance of 5 rpm is refused before anything is tried" {
 test "a tolerance of exactly one step is refused" {
   options = Options { tolerance: 1.0 }
   expect Search([free, free], options) fails :bad_tolerance
-  expect minimise(
-    [free, free],
-    at => at.sum(value => (value + 30.0).powi(2)),
-    options,
-  ) fails :bad_tolerance
+  expect minimise([free, free], at => basin(:bowl, at, [-30.0; 2]), options) fails :bad_tolerance
 }
 
 test "a bad tolerance is refused even when there's nothing to vary" {
@@ -50,7 +43,7 @@ test "a bad tolerance is reported after a bad parameter, and before a bad limit"
 test "a tolerance from 0 up to the last float below 1 finds the speed" {
   (tolerance, evaluations) =
     each((0.0, 217), (5.0 / 100.0, 33), (0.999, 17), (F64.nextafter(1.0, 0.0), 17))
-  outcome = minimise([speed], speed_score, Options { tolerance })
+  outcome = minimise([speed], bowl_at_400, Options { tolerance })
   expect outcome.best.point == [400.0] and outcome.best.score == 0.0
   expect outcome.stop_reason == :settled
   expect outcome.evaluations == evaluations and outcome.restarts == 1
@@ -78,8 +71,7 @@ test "no tolerance that's accepted ends a search on a slope at its first steps" 
   var search = Search(parameters, Options { tolerance }) catch :bad_tolerance { return }
   var scores = List<F64>()
   outcome = search.run(point => {
-    var total = 0.0
-    for i, target in targets { total += ((point[i] - target) / parameters[i].step).powi(2) }
+    total = basin(:bowl, point, targets, widths: parameters.map(each => each.step))
     scores.push(total)
     total
   })
@@ -95,11 +87,11 @@ test "no tolerance that's accepted ends a search on a slope at its first steps" 
 }
 
 test "Rosenbrock's valley settles early at a tolerance of 0.1, but not at the suggested 0.01" {
-  loose = record([free, free], valley_score, Options { tolerance: 0.1 }).outcome
+  loose = record([free, free], rosenbrock, Options { tolerance: 0.1 }).outcome
   expect loose.stop_reason == :settled and loose.evaluations == 23
   expect loose.best.score is some(score) and score > 0.95
 
-  suggested = record([free, free], valley_score, Options { tolerance: 0.01 }).outcome
+  suggested = record([free, free], rosenbrock, Options { tolerance: 0.01 }).outcome
   expect suggested.stop_reason == :settled and suggested.evaluations == 151
   expect suggested.best.point.all(value => value.is_near(1.0, 0.001))
 }
@@ -107,7 +99,7 @@ test "Rosenbrock's valley settles early at a tolerance of 0.1, but not at the su
 // These two are why README.md warns against a tolerance near 1. Neither answer is a good one.
 test "a tolerance near 1 can be met by the first expansion" {
   options = Options { tolerance: 0.9 }
-  outcome = minimise([free; 3], at => at.sum(value => (value - 30.0).powi(2)), options)
+  outcome = minimise([free; 3], at => basin(:bowl, at, [30.0; 3]), options)
   expect outcome.stop_reason == :settled and outcome.evaluations == 6
   expect outcome.best.point.all(value => value.is_near(8.0 / 9.0, 1e-12))
 }

@@ -5,6 +5,7 @@ import random
 
 import neldermead { Options, Outcome, Parameter, Search }
 import ./inputs { whole }
+import ./scores { any_bowl_or_funnel, basin }
 
 fn recorded_parameter(edit rng: random.Rng) -> Parameter {
   start = 20.0 * rng.float() - 10.0
@@ -118,13 +119,9 @@ test "200 long mixed searches go as they were recorded" {
 
     bottom = parameters.map(_ => [0.0, 2.5, -1e4, 5e5, 1e6][rng.below(5)])
     widths = bottom.map(value => [1.0, max(1.0, value.abs())][rng.below(2)])
-    power = 1 + rng.below(2)
+    shape = any_bowl_or_funnel(edit rng)
     options = Options { tolerance: [1e-6, 0.01][rng.below(2)] }
-    _ = hashed_run(edit hash, parameters, options, point => {
-      var total = 0.0
-      for i, value in point { total += ((value - bottom[i]) / widths[i]).abs().powi(power) }
-      total
-    })
+    _ = hashed_run(edit hash, parameters, options, at => basin(shape, at, bottom, widths: widths))
   }
 
   expect hash == 2722481144680575976
@@ -137,7 +134,7 @@ test "searches of a funnel of equal slopes go as they were recorded" {
     for far in [1e5, 5e5, -1e6] {
       parameters = [whole, Parameter { start, step: 1.0 }]
       _ = hashed_run(edit hash, parameters, Options {}, at => {
-        (at[0] - far).abs() + (at[1] - far / 2.0).abs()
+        basin(:funnel, at, [far, far / 2.0])
       })
     }
   }
