@@ -2,8 +2,10 @@
 import random
 import sim
 
-import neldermead { Options, Parameter, Search, Trial, minimise }
+import neldermead { Options, Parameter, minimise }
 import ./inputs { any_number, sizes }
+import ./recording { second_value }
+import ./rules { checked_run }
 
 const odd_scores = [F64.nan(), F64.infinity(), -F64.infinity(), 0.0, -0.0, F64.max_value()]
 
@@ -21,29 +23,16 @@ fn any_sound_parameter() -> Parameter {
 test "every point is within bounds, and the answer is always the best so far" (seed: u16) {
   parameters = List.filled_by(1 + Sim.below(4), _ => any_sound_parameter())
   options = Options { tolerance: sim.one_of([0.0, 0.01, 0.5]), max_evaluations: 1 + Sim.below(150) }
-  var search = Search(parameters, options), rng = random.new(seed), trials = List<Trial>()
-  while search.ask() is some(point) {
-    expect point.size == parameters.size
-    for i, value in point {
-      expect value.is_finite() and parameters[i].low <= value <= parameters[i].high
-    }
+  var rng = random.new(seed)
 
-    // The scores drift down, so that the best point keeps changing after a restart.
-    is_odd = rng.below(4) == 0
-    score = if is_odd { odd_scores[rng.below(6)] } else { F64(rng.below(20) - trials.size) }
-    search.tell(score)
-    trials.push(Trial { point, score: if score.is_finite() { score } else { none } })
-
-    lowest = trials.filter_map(trial => trial.score).min()
-    expect search.best == trials.first_where(trial => trial.score == lowest)
-  }
-
-  expect search.evaluations == trials.size and 1 <= trials.size <= options.max_evaluations
-  expect search.restarts <= options.max_restarts
+  // The scores drift down, so that the best point keeps changing after a restart.
+  run = checked_run(parameters, options, turn => {
+    if rng.below(4) == 0 { odd_scores[rng.below(6)] } else { F64(rng.below(20) - turn) }
+  })
 
   // Only numbers near the largest float have an excuse for overflowing this soon.
   if parameters.all(each => each.start.abs() < 1e300 and each.step.abs() < 1e300) {
-    expect search.stop_reason() != :overflowed
+    expect run.outcome.stop_reason != :overflowed
   }
 }
 
@@ -72,14 +61,6 @@ test "no setup that's accepted stops at the top of a slope" {
 
   outcome = minimise([parameter], point => (point[0] - bottom).abs())
   expect outcome.best.point[0].is_near(bottom, 2.0 * gap)
-}
-
-// Returns the value that's asked for after the start, or none if the search stops there.
-fn second_value(parameter: Parameter) -> F64? {
-  var search = Search([parameter])
-  _ = search.ask()
-  search.tell(0.0)
-  search.ask().map(point => point[0])
 }
 
 // A simplex of neighbouring floats counts as collapsed, so it would stop without searching.

@@ -1,30 +1,10 @@
 // The rules in NOTES.md for searches with notches, under scores that follow no function.
 import random
 
-import neldermead { Options, Parameter, Search, Stop, Trial }
+import neldermead { Options, Parameter, Stop }
 import ./inputs { any_number, sizes }
 import ./recording { Recording }
-
-// The setting that's a whole k notches from the start, as README.md defines it.
-fn setting(parameter: Parameter, notch: F64, k: F64) -> F64? {
-  if k == 0.0 { return parameter.start }
-  sum = parameter.start + k * notch
-  if not sum.is_finite() { return none }
-  is_inside = parameter.low <= sum <= parameter.high
-  for bound in [parameter.low, parameter.high] {
-    if (sum - bound).abs() <= notch / 1e6 { return bound }
-    if not is_inside and sum.nextafter(bound) == bound { return bound }
-  }
-
-  if not is_inside { return none }
-  if sum.abs() <= notch / 1e6 { 0.0 } else { sum }
-}
-
-// Returns none if the value is so far from the start that rounding could put the count out.
-fn count_to(value: F64, parameter: Parameter, notch: F64) -> F64? {
-  if max(value.abs(), parameter.start.abs()) > min(1e12 * notch, 1e307) { return none }
-  ((value - parameter.start) / notch).round()
-}
+import ./rules { checked_run, count_to, setting }
 
 fn varies_notches(parameters: [Parameter]) -> Bool {
   parameters.any(each => {
@@ -34,42 +14,27 @@ fn varies_notches(parameters: [Parameter]) -> Bool {
   })
 }
 
-// Runs a search, and checks each point and each answer along the way.
-fn checked_run(parameters: [Parameter], options: Options, seed: Int) -> Recording {
-  var search = Search(parameters, options), rng = random.new(seed), trials = List<Trial>()
+// The scores may drift down, and most of them may be invalid.
+fn run_on_noise(parameters: [Parameter], options: Options, seed: Int) -> Recording {
+  var rng = random.new(seed)
   drift = rng.below(2)
   invalid_tenths = [0, 3, 9][rng.below(3)]
-  while search.ask() is some(point) {
-    for i, parameter in parameters {
-      expect point[i].is_finite() and parameter.low <= point[i] <= parameter.high
-      if parameter.notch is some(notch) and count_to(point[i], parameter, notch) is some(k) {
-        expect point[i] == setting(parameter, notch, k)
-      }
-    }
-
+  checked_run(parameters, options, turn => {
     is_valid = rng.below(10) >= invalid_tenths
-    score = F64(rng.below(20) - drift * trials.size)
-    search.tell(if is_valid { score } else { F64.nan() })
-    trials.push(Trial { point, score: if is_valid { score } else { none } })
-
-    lowest = trials.filter_map(trial => trial.score).min()
-    expect search.best == trials.first_where(trial => trial.score == lowest)
-  }
-
-  expect search.evaluations == trials.size and trials.size <= options.max_evaluations
-  expect search.restarts <= options.max_restarts
-  Recording { points: trials.map(trial => trial.point), outcome: search.run(_ => panic("stopped")) }
+    score = F64(rng.below(20) - drift * turn)
+    if is_valid { score } else { F64.nan() }
+  })
 }
 
 fn expect_rules(parameters: [Parameter], options: Options, seed: Int) -> Stop {
-  run = checked_run(parameters, options, seed)
+  run = run_on_noise(parameters, options, seed)
   reason = run.outcome.stop_reason
   if not varies_notches(parameters) { return reason }
   expect not run.has_repeats()
 
   // One more evaluation is used exactly when the search said that it was out of them.
   longer =
-    checked_run(parameters, Options { ..options, max_evaluations: run.points.size + 1 }, seed)
+    run_on_noise(parameters, Options { ..options, max_evaluations: run.points.size + 1 }, seed)
   expect (longer.points.size > run.points.size) == (reason == :out_of_evaluations)
   if reason is not :settled | :collapsed { return reason }
 
@@ -87,7 +52,7 @@ fn expect_rules(parameters: [Parameter], options: Options, seed: Int) -> Stop {
 
 // Any point that one search asks for has to be a usable guess for another, and be tried unchanged.
 fn expect_rules_with_guesses(parameters: [Parameter], edit rng: random.Rng) -> Stop {
-  earlier = checked_run(parameters, any_options(edit rng), rng.below(1_000_000)).points
+  earlier = run_on_noise(parameters, any_options(edit rng), rng.below(1_000_000)).points
   guesses = List.filled_by(1 + rng.below(8), _ => earlier[rng.below(earlier.size)])
   var opening: List<List<F64>> = [earlier[0]]
   for guess in guesses {
@@ -96,7 +61,7 @@ fn expect_rules_with_guesses(parameters: [Parameter], edit rng: random.Rng) -> S
 
   options = Options { ..any_options(edit rng), guesses }
   seed = rng.below(1_000_000)
-  run = checked_run(parameters, options, seed)
+  run = run_on_noise(parameters, options, seed)
   expect run.points.first_items(opening.size) == opening.first_items(options.max_evaluations)
   if run.points.size < opening.size { expect run.outcome.stop_reason == :out_of_evaluations }
   expect_rules(parameters, options, seed)

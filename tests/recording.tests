@@ -37,3 +37,8 @@ pub fn record(
   expect outcome.evaluations == points.size
   Recording { points, outcome }
 }
+
+// Returns the value that's asked for after the start, or none if the search stops there.
+pub fn second_value(parameter: Parameter) -> F64? {
+  record([parameter], _ => 0.0, Options { max_evaluations: 2 }).points.get(1).map(point => point[0])
+}

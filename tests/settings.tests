@@ -3,7 +3,7 @@ import random
 
 import neldermead { Options, Parameter, Search, minimise }
 import ./inputs { free }
-import ./recording { record }
+import ./recording { record, second_value }
 
 const odd = Parameter { start: 1.0, step: 0.5, low: 0.0, high: 10.0, notch: 2.0 }
 
@@ -67,10 +67,6 @@ test "it reaches exactly the end of a dial in tenths" {
     at => slope * at[0],
   )
   expect run.outcome.best.point == [end] and run.points.size <= 4
-}
-
-fn second_value(parameter: Parameter) -> F64 {
-  record([parameter], _ => 0.0, Options { max_evaluations: 2 }).points[1][0]
 }
 
 test "a step goes to the nearest setting, by at least a notch, and turns back if it must" {
