@@ -42,6 +42,20 @@ test "an overflow on the last evaluation leaves no new point to ask for" {
   expect record([whole], at => -at[0], Options { max_evaluations: run.points.size }) == run
 }
 
+test "a restart that overflows at once is counted, even after the last evaluation" {
+  parameter = Parameter {
+    start: -1e308,
+    step: F64.min_value(),
+    low: -1.5e308,
+    high: 1e308,
+    notch: 5e307,
+  }
+
+  options = Options { max_evaluations: each(5, 6) }
+  outcome = record([parameter], at => (at[0] / 4.0 + 1e307 / 4.0).abs(), options).outcome
+  expect outcome.stop_reason == :overflowed and outcome.evaluations == 5 and outcome.restarts == 1
+}
+
 test "a restart that needs a new point isn't counted if there's no evaluation left for it" {
   parameters = [Parameter { ..whole, step: 7.0 }]
   needed = record(parameters, bowl_at_410, Options { max_restarts: 0 }).points.size
