@@ -19,19 +19,20 @@ These hold with or without notches and guesses.
    better.
 8. A search that mixes notched and smooth parameters doesn't spend my trials crawling towards the
    bottom of a plain bowl, or refining far past my tolerance.
-9. A dial that passes within a millionth of a notch of zero has exactly 0 as that setting, unless the
-   setting is its start or a bound.
+9. A dial that passes within a millionth of a notch of zero has exactly 0 as that setting, with no
+   minus sign, unless the setting is its start or a bound.
 
 ## Other rules
 
 ### Refusals
-- Faults are reported in this order: the parameters, the tolerance, the limit on evaluations, and the
-  guesses. Within a parameter, the order is its bounds, start, step and notch.
+- Faults are reported in this order: the parameters, the tolerance, the limit on evaluations, and
+  the guesses. Within a parameter, the order is its bounds, start, step and notch.
 - Everything is checked, even the options when there's nothing to vary, the step and notch of a
   parameter whose only setting is its start, and a guess that the limit wouldn't reach.
-- A step or a notch is unusable unless it's finite, and changes the start in both directions.
-- A guess is refused for its number of values, or else for its first value at fault. It has to give a
-  fixed parameter its one value. A value outside its bounds is refused, however near it is to a
+- A start outside its bounds is refused, and not moved inside. A step or a notch has to be finite,
+  and change the start in both directions, and a notch has to be above zero.
+- A guess is refused for its number of values, or else for its first value at fault. It has to give
+  a fixed parameter its one value. A value outside its bounds is refused, however near it is to a
   setting.
 
 ### Steps
@@ -47,18 +48,30 @@ These hold with or without notches and guesses.
 - Bounds that are only a few floats apart may go unsearched.
 
 ### Stopping
-- With no parameters, or only fixed ones, the start is evaluated once, and again for each guess. If no
-  score is valid, the reason is `:no_valid_score` and not `:settled`.
+- With no parameters, or only fixed ones, the start is evaluated once, and again for each guess. If
+  no score is valid, the reason is `:no_valid_score` and not `:settled`.
+- A simplex has collapsed where it began if each smooth parameter is within the tolerance or one
+  float of there, and each notched one is at the same setting.
 - If the simplex collapses on the last evaluation allowed, the search only reports
-  `:out_of_evaluations` if it would otherwise have restarted, or with notches, had a new point to try.
+  `:out_of_evaluations` if it would otherwise have restarted. With notches, it only ever reports
+  that if it had a new point to try.
 
 ### Notches
-- A step goes to the nearest setting, or the lower of two that tie. Being at least one notch outranks
-  the cut to half of the range.
+- A bound needn't be a setting. But a sum of start + k × notch that's within a millionth of a notch
+  of a bound is exactly that bound, and so is a finite one that's one float outside it. The start
+  stays as it was given, and if it's the only setting, the parameter is fixed.
+- A guess within a millionth of a notch or one float of a setting is asked for as that setting.
+- A step goes to the nearest setting, or the lower of two that tie. Being at least one notch
+  outranks the cut to half of the range.
 - The neighbours are tried before a search stops for having no valid score, too.
-- A restart that needs no new point is played out and counted, even after the last evaluation allowed.
-- A repeated guess that's passed over isn't an evaluation, and isn't a guess that's still to be tried.
+- Carrying on from a better neighbour, or enlarging a simplex that crawls, isn't a restart, and
+  happens even when none is left.
+- A restart that needs no new point is played out and counted, even after the last evaluation
+  allowed.
+- A search that varies a notched parameter passes over a guess that repeats the start or another
+  guess, and doesn't count it as an evaluation, or as still to be tried. Any other search asks for
+  it again.
 - Far from the start, settings that round to the same number count as one, and a neighbour is the
-  next one that differs.
+  next one that differs. Beyond about 1e308 notches, every float is a setting.
 - A simplex stops moving a smooth parameter once it's within a thousandth of the tolerance there, or
   a millionth if it only moves smooth ones. The next simplex moves it again.

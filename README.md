@@ -1,11 +1,16 @@
 # neldermead
 
-A Stet package for tuning a handful of numbers when all you can do is try them and see. It runs the
-Nelder-Mead simplex search, with bounds and restarts, and you perform every evaluation.
+This Stet package tunes a handful of numbers when all you can do is try them and see, as when you
+fit a reaction curve or tune a motor controller. It proposes points within your bounds, you give
+each a score, and it looks for the lowest. It uses the Nelder-Mead search, which moves a small group
+of points, called a simplex, downhill until it collapses, and then restarts around the best point.
 
 Add it to your project with `stet add PATH/TO/THIS/FOLDER local/neldermead`.
 
-## With a function
+## Running a search
+
+If a function can work out the score, pass it to `minimise`. It returns the `best` trial, the
+`stop_reason`, and the counts of `evaluations` and `restarts`.
 
 ```stet
 import local/neldermead { Parameter, minimise }
@@ -22,7 +27,7 @@ fn main() {
 }
 ```
 
-## By hand
+For physical trials, `ask` a `Search` for each point and `tell` it the score.
 
 ```stet
 import local/neldermead { Options, Parameter, Search }
@@ -31,245 +36,136 @@ import local/neldermead { Options, Parameter, Search }
 fn measure(gain: F64) -> F64 { (gain - 4.2).abs() }
 
 fn main() {
-  gain = Parameter { start: 1.0, step: 1.0, low: 0.0, high: 10.0 }
-  var search = Search([gain], Options { tolerance: 0.01, max_evaluations: 30 })
+  gain = Parameter { start: 1.0, step: 1.0, low: 0.0, high: 10.0, notch: 0.5 }
+  var search = Search([gain], Options { max_evaluations: 30, guesses: [[5.0]] })
 
   // You can leave this loop at any time.
   while search.ask() is some(point) { search.tell(measure(point[0])) }
 
   if search.best is some(best) and best.score is not none {
-    Console.print("use a gain of {best.point[0].to_fixed(1)}")  // This prints 4.2.
+    Console.print("use a gain of {best.point[0].to_fixed(1)}")  // This prints "use a gain of 4.0".
   }
 }
 ```
 
-## Your own guesses first
+`ask` returns the same point until it has a score, and `tell` fails with `NotAsked` if no point is
+waiting. `search.run(score_of)` runs the loop for you, and can be resumed if your function fails.
+NaN and both infinities are invalid scores, and rank worst. `best.score` is none if no score was
+valid.
 
-If you know some points that are worth a trial, give them as `guesses`, to `minimise` or to `Search`.
-You're asked for the start and then for each guess in order, and the search takes its first steps
-from the best of them.
+Nothing is random, so you can resume in a later run by giving a new search the same setup and the
+saved scores. Check that its points match, since another version may ask for different ones.
 
-```stet
-import local/neldermead { Options, Parameter, minimise }
+demo/main.stet fits a reaction curve, and tunes a simulated motor.
 
-// There's a shallow dip at 1, and a deeper one at 20.25.
-fn two_dips(at: [F64]) -> F64 { min((at[0] - 1.0).powi(2) + 1.0, (at[0] - 20.25).powi(2)) }
+## Setting it up
 
-fn main() {
-  x = Parameter { start: 0.0, step: 1.0 }
-  best = minimise([x], two_dips, Options { guesses: [[-10.0], [20.0], [30.0]] }).best
-
-  // This prints 20.25. Without the guesses, it would print 1.00.
-  if best.score is not none { Console.print(best.point[0].to_fixed(2)) }
-}
-```
-
-- A guess counts as an evaluation, and the answer is never worse than one that you've scored. Going
-  on from a guess isn't a restart.
-- A guess needs one finite value for each parameter, within the bounds. Otherwise the setup is refused
-  with `:bad_guess(index, fault)`, which says which guess it was, counting from 0, and why.
-- A notched value has to be one of the settings, which are counted from the start. If it's within a
-  millionth of a notch or one float of a setting, you're asked for that setting. So in tenths, 0.3
-  stands for 3 × 0.1. A guess between two settings is refused.
-- A guess may repeat the start or an earlier guess. A search that varies a notched parameter passes
-  over it, and any other search asks for it again.
-
-## Whole numbers, and dials with notches
-
-Give a parameter a `notch`, which is the distance between its settings, and you're only asked for
-those. A whole start and a notch of 1 give exact whole numbers. A parameter without a notch is
-smooth, and a search may mix both kinds.
-
-```stet
-import local/neldermead { Parameter, minimise }
-
-fn main() {
-  turns = Parameter { start: 3.0, step: 2.0, low: 1.0, high: 20.0, notch: 1.0 }
-  gap = Parameter { start: 1.0, step: 0.5, low: 0.0, high: 10.0 }
-  best = minimise([turns, gap], at => (at[0] - 7.3).powi(2) + (at[1] - 2.345).powi(2)).best
-
-  if best.score is not none {
-    // This prints "7 turns, 2.345 apart".
-    Console.print("{best.point[0]} turns, {best.point[1].to_fixed(3)} apart")
-  }
-}
-```
-
-- The settings are start + k × notch, for each whole k, within the bounds. A bound needn't be one,
-  but a sum within a millionth of a notch of a bound is exactly that bound, and so is a finite one
-  that's just one float outside it. Any other sum within a millionth of a notch of 0 is exactly 0,
-  with no minus sign. The start stays as you gave it, and if it's the only setting, the parameter is
-  held fixed.
-- On a dial of ten digits or more, such as 2400000000.3 in tenths, rounding may still hide a setting
-  or refuse a guess.
-- A notch must be finite, above zero, and large enough to change the start.
-- A step goes to a setting, and is at least one notch.
-- A search that varies a notched parameter never asks for the same point twice. To do that, it keeps
-  every point in memory. It's only `:out_of_evaluations` if it had a new point to ask for.
-- A point's neighbours are one notch up or down in one notched parameter. A search is only `:settled`
-  or `:collapsed` once every neighbour of its answer has been tried, and none was better. If one is
-  better, it carries on from there, even with no restarts left.
-
-**A better setting may still lie diagonally, or further off.** That's likeliest when two parameters
-only help if they're changed together.
-
-demo/main.stet fits a reaction curve, and tunes a simulated motor controller whose gains go in halves.
-
-## Reference
-
-A `Parameter` has a `start`, a `step`, and optionally a `notch`, and `low` and `high`, which are
-inclusive. Choose a step that makes a clear difference to the score. Equal bounds hold a parameter
-fixed, and its step and notch are then ignored. A start outside its bounds is refused, and not moved
-inside.
-
-| Call | What it does |
-|-|-|
-| `minimise(parameters, score_of, options)` | Runs a whole search, and returns `best`, `stop_reason`, `evaluations` and `restarts`. |
-| `Search(parameters, options)` | Starts a search. Like `minimise`, it fails with a `SetupError` for impossible bounds, a start outside them, an unusable step or notch, bad options, or an unusable guess. |
-| `search.ask()` | Returns the next point, or none if the search has stopped. It returns the same point until that has a score. |
-| `search.tell(score)` | Scores that point. It fails with `NotAsked` if no point is waiting. |
-| `search.run(score_of)` | Asks and tells until the search stops. If `score_of` fails, the search keeps its best point and can be resumed. |
-| `search.best` | The best `point` so far and its `score`. It's none before the first `tell`. |
-| `search.stop_reason()` | Why the search stopped, or none if it hasn't. |
-
-NaN and both infinities are invalid scores, and rank worst. `best.score` is none if every score so
-far was invalid. Minus infinity counts because it usually comes from an overflow or `ln(0)`. So a
-function with no minimum, such as -x², can end as `:settled` just before its score overflows.
+Each `Parameter` has a `start`, and a `step` that should make a clear difference to the score. Its
+bounds, `low` and `high`, are optional and inclusive. Equal bounds fix it, and its step and notch
+are then ignored. A setup that can't be used fails with a `SetupError` that says what to change.
 
 | Option | Default | Meaning |
 |-|-|-|
-| `tolerance` | 1e-6 | The simplex has collapsed when it's within this fraction of a step of its best point. It must be at least 0 and less than 1, though it only applies to smooth parameters. For slow or noisy trials, try 0.01 to 0.02. |
-| `max_evaluations` | 10,000 | The limit for the whole search, restarts included. |
-| `max_restarts` | 3 | How often a collapsed simplex may be rebuilt around the best point. |
-| `guesses` | `[]` | Points to try after the start, before the first steps. |
+| `tolerance` | 1e-6 | The simplex has collapsed when it's within this fraction of a step of its best point. It must be at least 0 and less than 1. For slow or noisy trials, try 0.01 to 0.02. |
+| `max_evaluations` | 10,000 | This limits the whole search, guesses and restarts included. |
+| `max_restarts` | 3 | A collapsed simplex may be rebuilt this many times. |
+| `guesses` | `[]` | These points are tried in order after the start, and the search goes on from the best so far. |
 
-The tolerance isn't in your own units, so divide by the step. For "within 2 rpm, with a step of 100",
-give 2 / 100, which is `Options { tolerance: 0.02 }`. If the step is more than half of the range
-between the bounds, divide by that half instead. With several parameters, use the smallest of their
-fractions. A tolerance below 1 that was meant in your own units can't be recognised, and is accepted.
+The tolerance isn't in your own units. For "within 2 rpm, with a step of 100", give 0.02. If the
+step is more than half of the range between the bounds, divide by that half instead. With several
+parameters, use the smallest of their fractions.
 
-**A tolerance of 0.05 or more can settle early in a curved valley.** At 0.1, a search of Rosenbrock's
-valley from (0, 0) says `:settled` after 23 trials, at (0.04, 0.02). At 0.01, it finds the minimum at
-(1, 1) in 151. At 0.9, a search can settle after a few trials even on a plain slope.
+**A notch** restricts a parameter to the settings start + k × notch, for each whole k, within its
+bounds. A whole start and a notch of 1 give whole numbers. A parameter without a notch is smooth,
+and the tolerance only applies to those. A search that varies a notched parameter never asks for a
+point twice. Before it settles, it tries the answer's neighbours, which are one notch up or down in
+one parameter, and carries on from any that's better.
+
+**A guess** needs a finite value for each parameter, within the bounds, and at a setting if there's
+a notch. Rounding is allowed for, so in tenths, 0.3 stands for 3 × 0.1.
+
+## Why it stopped
+
+`search.stop_reason()` is none until the search stops. `search.best` is the answer so far, from the
+first score on.
 
 | Stop reason | Meaning |
 |-|-|
 | `:settled` | A fresh simplex collapsed back to where it began, or there was nothing to vary. |
 | `:collapsed` | The simplex collapsed somewhere new, and no restart was left to confirm the point. |
-| `:out_of_evaluations` | It reached `max_evaluations`. |
+| `:out_of_evaluations` | The search reached `max_evaluations`. |
 | `:no_valid_score` | The simplex collapsed, and every score was invalid. |
-| `:overflowed` | The simplex grew too large for a float. Usually the function has no minimum, or the scores kept improving whatever was tried, which can happen within bounds too. The best point is kept. |
+| `:overflowed` | The simplex grew too large for a float, because the function has no minimum or the scores kept improving whatever was tried. |
 
-## The method and its limits
+## Limits
 
-It uses Gao and Han's coefficients for expansion and contraction, 1 for reflection and 1/2 for
-shrinking. Bounds are kept by a smooth change of coordinates within a step of each bound, so the
-simplex isn't flattened against one. A smooth parameter's minimum on a bound is approached very
-closely, but may not be hit exactly.
+**It can miss the minimum, even when it says `:settled`.**
+- The search is local, and can stall. A good guess can lead to a worse dip than no guess would.
+- A tolerance of 0.05 or more can settle early in a curved valley. At 0.1, Rosenbrock's valley
+  settles at (0.04, 0.02), and at 0.01 it finds the minimum at (1, 1). Near 1, even a plain slope
+  can settle.
+- With notches, a better setting may lie diagonally or further off, above all when two parameters
+  only help together. In a narrow valley, a step that's thousands of times too long may need a
+  tighter tolerance.
+- No score is measured again to check it, so with noisy trials the best one may just have been
+  lucky.
+- Minus infinity is invalid, so a perfect fit that scores ln 0 loses. A function with no minimum,
+  such as −x², can settle just before its score overflows.
 
-With notches, the simplex still moves freely, and each point is rounded to the nearest settings. Once
-it's within half a notch, a second simplex moves any smooth parameters alone. A better neighbour is
-followed in leaps that double, and a simplex that only crawls is replaced by a larger one. Neither
-counts as a restart. Two whole numbers typically take 200 trials to go 100,000 notches. A simplex
-also stops moving a smooth parameter once it's far thinner there than the tolerance. So in a narrow
-valley, a step that's thousands of times too long may need a tighter tolerance.
+**It can use many trials.**
+- It weakens as parameters multiply. Rosenbrock's valley takes about 300 evaluations with 2
+  parameters, 3,000 with 8, and more than the default limit with 20.
+- A search without notches can crawl until its trials are gone when a step is thousands of times too
+  short. A longer step helps.
+- Scores that drift downward, as on a motor that's warming up, can use up every evaluation.
+- A search without notches may ask for a point again. One with notches avoids that by keeping every
+  point in memory.
 
-The search is local. It can stall short of a minimum, even when it says `:settled`, and it weakens as
-parameters multiply: Rosenbrock's valley takes about 300 evaluations with 2 parameters, 3,000 with 8,
-and more than the default limit with 20. No score is measured a second time to check it, so with
-noisy trials the best one may just have been lucky. But unless a notched parameter varies, the moves
-can land on a point that was already tried, most often with one parameter, and you're then asked for
-it again.
+**Floats limit its precision.**
+- A smooth parameter's minimum on a bound is approached very closely, but may not be hit exactly.
+- On a dial of ten digits or more, such as 2400000000.3 in tenths, rounding may hide a setting or
+  refuse a guess. Beyond about 1e308 notches from the start, any float counts as a setting.
 
-Nothing is random. So to resume a search in a later run, make a new one with the same setup, and for
-each saved score in order, `ask` and then `tell` it. Save the points too, and check that they match,
-since another version of this package may ask for different ones.
+## What's proved, and what's only tested
 
-## What's proved
+The proofs hold for any setup and any scores.
 
-These hold for any setup and any scores, within the limits under "Where the proofs stop".
+**The points that you're asked for.** It's proved that every point, and the answer, is finite,
+within your bounds, and at a setting in each notched parameter. The first point is exactly the
+start. A search that varies a notched parameter never has you score a point twice. A setting within
+a millionth of a notch of 0 is exactly 0, unless it's the start or a bound, and a sum that's one
+float outside a bound still gives a setting. Finding the settings near a value is only tested, and
+so are the size of the first steps and that the moves are Nelder and Mead's.
 
-- Every point that you're asked to try is finite and within your bounds, and so is the answer. The
-  first point is exactly the start, and asking again before you report a score changes nothing.
-- A notched parameter is at one of its settings in every point, and in the answer. Where there are
-  too many notches from the start for a float to count, about 1e308, any float counts as a setting.
-- A sum of start + k × notch within a millionth of a notch of 0 gives exactly 0, unless it's the start
-  or counts as a bound. A finite sum that's one float outside a bound gives that bound.
-- A search that varies a notched parameter never has you score a point twice. If it stops as
-  `:settled` or `:collapsed`, you've tried each neighbour that it found for the answer, and none was
-  better.
-- A search starts exactly when each start is finite and within its bounds, each step and notch that's
-  needed is usable, the tolerance is at least 0 and less than 1, at least one evaluation is allowed,
-  and each guess is usable. So impossible bounds are always refused. Nothing is tried before a refusal.
-- A refusal blames the tolerance exactly when that's out of range and every parameter is sound.
-- A refusal blames a guess only when all else is sound, and names the first that can't be used.
-- You're asked for every guess, give or take the rounding to a setting, unless the search stops as
-  `:out_of_evaluations`. The first simplex then begins at the best point so far, without a restart.
-- The guesses come straight after the start, in order. In a search that varies a notched parameter,
-  their order is tested and not proved.
-- Once you've reported a score, the answer is a point that you were asked to try, with the score that
-  you gave it. No valid score in the whole search was lower, guesses and restarts included. It's the
-  earliest of those that tie, and its score is invalid only if every score was.
-- `minimise` asks for the same points in the same order as a loop of `ask` and `tell`, and returns
-  the same answer, stop reason and counts of evaluations and restarts.
-- A search ends, after at least one evaluation and at most `max_evaluations`.
-- When the simplex collapses, the search restarts around the best point if that has a valid score,
-  isn't near where the simplex began, and both a restart and an evaluation are left. Otherwise it
-  stops, though a search that varies a notched parameter may restart with no evaluation left.
-  "Near" means that each smooth parameter is within the tolerance or one float, and each notched one
-  is at the same setting.
-- The stop reason is true, even on the last evaluation allowed. `:settled` means that the answer is
-  near where the last simplex began, if there was anything to vary. `:collapsed` means that it isn't,
-  and no restart was left. `:out_of_evaluations` means that every evaluation was used, and
-  `:no_valid_score` that every score was invalid.
-- If the function passed to `run` fails, that call isn't counted and the search hasn't stopped.
-- No call panics, unless the function that you passed does, or memory runs out.
+**The answer.** It's proved that the answer is a point that you tried, with the score that you gave
+it, and that no valid score was lower, across guesses and restarts. It's the earliest of those that
+tie, and its score is invalid only if every score was. That the search finds a minimum, and that
+with notches it doesn't waste trials on crawling or refining, is only tested, on bowls, funnels,
+Rosenbrock's valley and random convex problems.
 
-### Where the proofs stop
+**Refusals.** It's proved that a search starts exactly when its parameters, options and guesses are
+usable, and that nothing is tried before a refusal. A refusal blames the tolerance or a guess only
+when that's the first thing at fault. It's only tested that a guess at a setting counts as usable,
+and which parameter and fault a refusal names.
 
-- Finding the settings around a value is only tested. So it isn't proved that a guess at a setting
-  counts as usable, or that the search finds every neighbour of its answer.
-- The proofs take the code's word that the simplex has collapsed, or has overflowed.
-  Detecting those is only tested.
-- They say where a new simplex begins, but not that it takes real steps from there. So it's only
-  tested that a `:settled` search has looked around its answer.
-- A search that varies a notched parameter may begin a new simplex at its best point without counting
-  a restart. The proofs don't say when.
-- The rule for when to restart is proved of the one function that decides it. Nothing proves that
-  other code doesn't add a restart.
-- What's said of `minimise` and `run` is proved for a function that returns any sequence of scores
-  (proved.stet). They can only end if your function does.
-- `stet add` mentions "1 loop that may not terminate". That's the loop in `run`, which is proved to
-  end. To prove that your own code doesn't panic or hang in a search, give its function
-  `claim never panics` and `claim terminates`, as test/importer.sh does. A file that says
-  `must not panic` can't call `tell`, `run` or `minimise`, since Stet doesn't use a package's claims
-  for that line.
+**Guesses.** It's proved that you're asked for every guess unless the evaluations run out, and that
+the search goes on from the best point so far without counting a restart. That they come in order
+after the start is proved, unless a notched parameter varies, when it's only tested.
 
-Some index and overflow checks still run in the built code, though they're proved never to fail. No
-rule above depends on one.
+**Stopping.** It's proved that a search ends within `max_evaluations` and `max_restarts`, and that
+its stop reason is true, even on the last evaluation. If a search with notches is `:settled` or
+`:collapsed`, you've tried each neighbour that it found for the answer, and none was better. The
+function that decides on restarts is proved to restart when the best point is valid, isn't where the
+simplex began, and the limits allow it. The proofs take the code's word that a simplex has collapsed
+or overflowed. Detecting those is only tested, as is that a new simplex takes real steps, and when a
+search with notches begins one without a restart.
 
-## What's only tested
+**Calling it.** It's proved that `minimise` gives the same points and outcome as a loop of `ask` and
+`tell`, that asking twice changes nothing, and that a failed call of your function isn't counted. No
+call panics or hangs unless your function does, or memory runs out. It's only tested that a resumed
+run ends as an unbroken one would. Recorded searches of every kind catch accidental changes to the
+points.
 
-- That the moves are Nelder and Mead's. They're compared with a textbook version on random scores.
-- That it finds minima, on Rosenbrock's valley, on random convex problems with bounds, and on
-  bowls that are up to 1e40 steps away or whose steps are only a few floats long.
-- That a search without notches asks for the same points, and gives the same answer and stop reason,
-  as before there were notches or guesses. That's checked on 500 recorded searches without guesses.
-- That after the guesses, a search goes as one that started at the best of them would, on whole-number
-  guesses near the start. That any point which a search asks for is accepted as a guess.
-- That a search with notches finds the best setting of a bowl, goes long distances in few trials, ends
-  promptly when it has nothing new to try, and is only out of evaluations if it had a new point.
-- That a search which mixes notched and smooth parameters doesn't crawl to the bottom of a bowl, or
-  refine far past the tolerance, and that it only settles after trying a step of the original size.
-- That a search finds the zero and the ends of a decimal dial of up to nine digits, and accepts any of
-  its settings as a guess.
-- That a step goes to the nearest setting, and that the tolerance doesn't affect a search whose
-  parameters all have notches.
-- That an accepted tolerance lets a search on a slope get past its first steps, unless those were
-  rounded or shortened to within the tolerance.
-- That a search or a restart begins with one step along each parameter, while the others stay exactly
-  still.
-- That a tiny step is lengthened to between two and four floats, and a huge one is shortened to fit.
-- When the simplex counts as collapsed, and that a short search of ordinary numbers doesn't overflow.
-- That a run which is resumed after a failure ends as an unbroken one would.
-- The defaults, which parameter a refusal names, and which fault it gives for a parameter or a guess.
+`stet add` mentions "1 loop that may not terminate". That's the loop in `run`, which is proved to
+end. A file that says `must not panic` can't call `tell`, `run` or `minimise`, so give your function
+`claim never panics` and `claim terminates` instead, as test/importer.sh does.

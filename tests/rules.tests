@@ -2,7 +2,7 @@
 import neldermead { Options, Parameter, Search, Trial }
 import ./recording { Recording }
 
-// The setting that's a whole k notches from the start, as README.md defines it.
+// The setting that's a whole k notches from the start, as README.md and NOTES.md define it.
 pub fn setting(parameter: Parameter, notch: F64, k: F64) -> F64? {
   if k == 0.0 { return parameter.start }
   sum = parameter.start + k * notch
