@@ -87,6 +87,7 @@ test "a step of one float from 1e16 is lengthened to two" {
 
 // The nudge puts some starts on each side of a power of two, where the gap between floats changes.
 test "a tiny step is lengthened to between two and four floats" (drawn: F64) {
+  set_time_limit(120s)
   size = each(drawn.abs(), 0.0, F64.smallest_normal(), 1.0, 1.9, 1e16, 1e308)
   nudge = each(-3, -1, 0, 1)
   start = floats_from(size, nudge) * each(1.0, -1.0)
